@@ -1,0 +1,30 @@
+test "drips are sorted, and their strengths are measured against the strongest" {
+  expect parse("1.5 40\n0.25\t80\n1.5 0\n") == [
+    Drip { time: 250_000, strength: 1.0 },
+    Drip { time: 1_500_000, strength: 0.5 },
+    Drip { time: 1_500_000, strength: 0.0 },
+  ]
+}
+
+test "a spreadsheet's export, comments and a missing strength are read" {
+  expect parse("\u{feff}Time,Strength\r\n# kitchen\r\n\r\n1, 0.5 # faint\r\n2\r\n")
+    == [Drip { time: 1_000_000, strength: 0.5 }, Drip { time: 2_000_000, strength: 1.0 }]
+}
+
+expect parse("") == []
+expect parse("46800 0") == [Drip { time: latest_time, strength: 1.0 }]
+expect parse("1 1\n\n1 2 3") fails BadLine { number: 3, mistake: :wrong_fields }
+expect parse("-0.1 1") fails BadLine { number: 1, mistake: :bad_time }
+expect parse("1 1\ntime 1") fails BadLine { number: 2, mistake: :bad_time }
+expect parse("46800.001 1") fails BadLine { number: 1, mistake: :too_late }
+expect parse("1e308 1") fails BadLine { number: 1, mistake: :too_late }
+expect parse("1 nan") fails BadLine { number: 1, mistake: :bad_strength }
+expect parse("1 -6") fails BadLine { number: 1, mistake: :bad_strength }
+
+// A decimal comma mustn't be read as a time of 1 and a strength of 5.
+expect parse("1,5 3") fails BadLine { number: 1, mistake: :bad_strength }
+
+test "every time that's written is read back to the microsecond" (times: List<Time>) {
+  text = times.map(time => "{time / second}.{(time % second).zero_pad(6)} 1\n").join("")
+  expect parse(text).map(drip => drip.time) == times.sorted()
+}
