@@ -1,0 +1,45 @@
+// Made-up taps whose true beats are known.
+import random
+import ./drips { Drip, second }
+
+pub data Tap {
+  accents: List<F64> = [1.0, 0.45, 0.5],
+  beat_count: Int = 48,
+  first_period: F64 = 0.5,
+  last_period: F64 = 0.8,
+  jitter: F64 = 0.015,  // as a fraction of a beat
+  missing: F64 = 0.0,   // the chance that a weak beat has no drip
+  halves: F64 = 0.0,    // the chance of a drip halfway through a beat
+  strays: F64 = 0.0,    // the chance of a drip anywhere in a beat
+}
+
+pub data Recording { drips: List<Drip>, beats: List<Int> }
+
+pub fn at(seconds: F64, strength: F64 = 1.0) -> Drip {
+  Drip { time: (seconds * F64(second)).round().to_int() else panic("not a time"), strength }
+}
+
+pub fn Tap.record(self, seed: u64) -> Recording {
+  var rng = random.new(seed), heard = List<Drip>(), beats = List<Int>(), time = 1.0
+  for beat in 0..@beat_count {
+    period = @first_period * (@last_period / @first_period).pow(F64(beat) / F64(@beat_count))
+    count = beat % @accents.size
+    beats.push(at(time).time)
+    if count == 0 or not rng.chance(@missing) {
+      strength = @accents[count] * (0.85 + 0.15 * rng.float())
+      heard.push(at(time + period * @jitter * rng.normal(), strength))
+    }
+
+    if rng.chance(@halves) {
+      heard.push(at(time + period * (0.5 + @jitter * rng.normal()), 0.25))
+    }
+
+    if rng.chance(@strays) {
+      heard.push(at(time + period * rng.float(), 0.1 + 0.3 * rng.float()))
+    }
+
+    time += period
+  }
+
+  Recording { drips: heard.sorted_by(drip => drip.time), beats }
+}

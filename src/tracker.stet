@@ -1,0 +1,219 @@
+// Follows a drifting beat through the drips, from one starting tempo.
+//
+// Each drip either lands on some part of a beat or is a stray, and which it was may only be clear
+// later. So we keep several guesses, and each has a Kalman filter for the beat's time and length.
+// Times are in seconds here, and scores are natural logarithms of likelihoods.
+import math { tau }
+import ./drips { Drip, in_seconds }
+
+// Twelve ticks can express halves, thirds and quarters of a beat.
+pub const ticks_per_beat = 12
+
+// A beat lasts from 0.15 to 30 seconds. Faster drips are subdivisions, and slower ones have rests.
+pub const shortest_period = 0.15
+pub const longest_period = 30.0
+
+// After this many beats without a drip, there's no telling where the beat has got to.
+pub const pause_beats = 6
+
+// These are standard deviations, as fractions of a beat.
+const jitter = 0.035  // how far a drip falls from its place
+const drift = 0.018   // how much a beat's length changes from one beat to the next
+const lurch = 0.15    // how much it changes when someone touches the tap
+
+const lurch_chance = 0.002
+const stray_share = 0.08
+
+// A guess is dropped when it's this far behind. That also stops the beat from doubling halfway
+// through, as the guesses that lead there have to get worse first.
+const margin = 12.0
+const max_guesses = 16
+
+// The places in a beat, and how likely each is to have a drip.
+table Place      | tick: Int | chance: F64 {
+  beat           | 0         | 0.85
+  half           | 6         | 0.25
+  third          | 4         | 0.06
+  two_thirds     | 8         | 0.08
+  quarter        | 3         | 0.04
+  three_quarters | 9         | 0.05
+}
+
+const empty_beat_score = Place.all.map(place => (1.0 - place.chance).ln()).sum()
+
+// A drip that the beat accounts for. The tick counts from the first beat.
+pub data Landing { time: Int, tick: Int }
+
+// The score is for one drip, on average, against drips that fall at random.
+pub data Track { landings: List<Landing>, score: F64 }
+
+// A drip, and how it compares with those around it.
+pub type Onset {
+  time: Int,
+  wait: F64,  // since the drip before
+  usual_gap: F64,
+  rank: F64,  // from 0 for the weakest to 1 for the strongest
+}
+
+pub fn onsets(drips: [Drip]) -> List<Onset> {
+  waits = List.filled_by(drips.size, i => in_seconds(drips[i].time - drips[max(i - 1, 0)].time))
+  List.filled_by(drips.size, i => {
+    drip = drips[i]
+    from = max(i - 8, 0)
+    to = min(i + 9, drips.size)
+    near = drips[from..to]
+    weaker = near.count(other => other.strength < drip.strength)
+    equal = near.count(other => other.strength == drip.strength)
+    rank = (F64(weaker) + F64(equal) / 2.0) / F64(near.size)
+    Onset { time: drip.time, wait: waits[i], usual_gap: usual_gap(waits[from..to]), rank }
+  })
+}
+
+// This is above the median, so that a splash after every drip doesn't count as the usual gap.
+fn usual_gap(waits: [F64]) -> F64 {
+  max(waits.sorted_by(wait => wait)[waits.size * 2 / 3], shortest_period / 4.0)
+}
+
+// When the latest landing was due and how long a beat is, and how unsure we are of them.
+type Filter { time: F64, period: F64, time_variance: F64, covariance: F64, period_variance: F64 }
+
+// A filter that has seen one drip, and only roughly knows the period.
+fn Filter.starting(time: F64, period: F64) -> Filter {
+  Filter {
+    time,
+    period,
+    time_variance: (jitter * period).powi(2),
+    covariance: 0.0,
+    period_variance: (0.07 * period).powi(2),
+  }
+}
+
+fn Filter.lurched(self) -> Filter {
+  Filter { ..self, period_variance: @period_variance + (lurch * @period).powi(2) }
+}
+
+fn Filter.advanced(self, beats: F64) -> Filter {
+  wander = (drift * @period).powi(2) * beats
+  Filter {
+    time: @time + beats * @period,
+    period: @period,
+    time_variance: @time_variance
+      + beats * (2.0 * @covariance + beats * (@period_variance + wander / 3.0)),
+    covariance: @covariance + beats * (@period_variance + wander / 2.0),
+    period_variance: @period_variance + wander,
+  }
+}
+
+// Returns the filter after a drip at this time, and the logarithm of the drip's probability
+// density. Returns none if the drip is too far off to be worth a guess.
+fn Filter.corrected(self, time: F64) -> (Filter, F64)? {
+  error = time - @time
+  variance = @time_variance + (jitter * @period).powi(2)
+  surprise = error * error / variance
+  time_gain = @time_variance / variance
+  period_gain = @covariance / variance
+  period = @period + period_gain * error
+  if surprise > 16.0 or not (shortest_period <= period <= longest_period) { return none }
+
+  filter = Filter {
+    time: @time + time_gain * error,
+    period,
+    time_variance: @time_variance * (1.0 - time_gain),
+    covariance: @covariance * (1.0 - time_gain),
+    period_variance: @period_variance - period_gain * @covariance,
+  }
+
+  (filter, -0.5 * (surprise + (tau * variance).ln()))
+}
+
+// One way to read the drips so far. `parent` is its place among the guesses for the drip before.
+type Guess { filter: Filter, latest: Landing?, score: F64, parent: Int }
+
+fn place_score(place: Place, onset: Onset) -> F64 {
+  strength_fit = if place == :beat { 0.6 + 0.8 * onset.rank } else { 1.6 - 1.2 * onset.rank }
+  (place.chance / (1.0 - place.chance) * strength_fit * onset.usual_gap).ln()
+}
+
+// Adds a guess for each thing that this drip could be.
+fn Guess.branch(self, onset: Onset, parent: Int, edit guesses: List<Guess>) {
+  time = in_seconds(onset.time)
+  period = @filter.period
+
+  // A long silence says no more about the tempo than a short one does.
+  score = @score + min(onset.wait, 4.0 * onset.usual_gap) / period * empty_beat_score
+  guesses.push(Guess { ..self, score: score + stray_share.ln(), parent })
+
+  elapsed = (time - @filter.time) / period
+  for place in Place.all {
+    placed = score + place_score(place, onset)
+    tick = if @latest is some(latest) { nearest_tick(place, latest, elapsed) } else { place.tick }
+    landing = Landing { time: onset.time, tick }
+    if @latest is some(latest) and elapsed < F64(pause_beats) {
+      if not can_follow(latest, landing) { continue }
+      beats = F64(tick - latest.tick) / F64(ticks_per_beat)
+      for (prior, cost) in [(@filter, 0.0), (@filter.lurched(), lurch_chance.ln())] {
+        (filter, density) = prior.advanced(beats).corrected(time) else continue
+        guesses.push(Guess { filter, latest: landing, score: placed + cost + density, parent })
+      }
+    } else {
+      filter = Filter.starting(time, period)
+      guesses.push(Guess { filter, latest: landing, score: placed - period.ln(), parent })
+    }
+  }
+}
+
+fn nearest_tick(place: Place, latest: Landing, elapsed_beats: F64) -> Int {
+  beat = (F64(latest.tick - place.tick) / F64(ticks_per_beat) + elapsed_beats).round().to_int()
+    else panic("a period is never near 0")
+  beat * ticks_per_beat + place.tick
+}
+
+// Landings are at least a quarter of a beat apart, and at least 5 ms apart for each tick, so the
+// beats that are laid between them always move forward.
+fn can_follow(earlier: Landing, later: Landing) -> Bool {
+  ticks = later.tick - earlier.tick
+  ticks >= ticks_per_beat / 4 and later.time - earlier.time >= ticks * 5_000
+}
+
+fn Guess.has_same_future(self, other: Guess) -> Bool {
+  (some(mine), some(theirs)) = (@latest, other.latest) else return false
+  mine.time == theirs.time
+    and (mine.tick - theirs.tick) % ticks_per_beat == 0
+    and (@filter.period / other.filter.period - 1.0).abs() < 0.02
+}
+
+// Returns the guesses that are worth keeping, best first.
+fn best_guesses(take guesses: List<Guess>) -> List<Guess> {
+  best = guesses.map(guess => guess.score).max() else panic("a drip can always be a stray")
+  guesses.retain(guess => guess.score > best - margin)
+  guesses.sort_by(guess => -guess.score)
+  var kept = List<Guess>()
+  for guess in guesses {
+    if kept.size == max_guesses { break }
+    if not kept.any(better => better.has_same_future(guess)) { kept.push(guess) }
+  }
+
+  kept
+}
+
+// Returns the most plausible reading of the drips, if a beat starts at about `period` seconds.
+pub fn follow(onsets: [Onset], period: F64) -> Track {
+  start = Guess { filter: Filter.starting(0.0, period), latest: none, score: 0.0, parent: 0 }
+  var guesses: List<Guess> = [start], history = List<List<(Int, Landing?)>>()
+  for onset in onsets {
+    var branches = List<Guess>()
+    for parent, guess in guesses { guess.branch(onset, parent, edit branches) }
+    guesses = best_guesses(branches)
+    history.push(guesses.map(guess => (guess.parent, guess.latest)))
+  }
+
+  var landings = List<Landing>(), chosen = 0
+  for step in reverse history {
+    (parent, latest) = step[chosen]
+    if latest is some(landing) and landings.last() != latest { landings.push(landing) }
+    chosen = parent
+  }
+
+  // Drips that fall at random would score -1 each.
+  Track { landings: landings.reversed(), score: guesses[0].score / F64(max(onsets.size, 1)) + 1.0 }
+}
