@@ -1,6 +1,7 @@
 import cli
 import io
 import ./drips
+import ./pulse
 
 // Finds the pulse and meter in a list of drips, and plays along with them.
 data Options {
@@ -12,7 +13,8 @@ Options is cli.Cli { file as "DRIPS" }
 fn run(options: Options) {
   text = io.reader_or_stdin(options.file.path()).read_all().utf8_lossy()
   all_drips = drips.parse(text)
-  Console.print(all_drips.size.with_noun("drip", "drips"))
+  found = pulse.find(all_drips)
+  Console.print("{all_drips.size} drips at {found.tempos[0].bpm.to_fixed(0)} bpm")
 }
 
 fn main() -> u8 {
@@ -20,6 +22,7 @@ fn main() -> u8 {
   run(options) catch e {
     return match e {
       drips.BadLine(line) => io.report(1, "waltz: line {line.number}: {line.mistake.message}")
+      pulse.NoPulse(_) => io.report(1, "waltz: too few separate drips to find a pulse")
       io.Error(error) => io.report(2, "waltz: {error}")
     }
   }

@@ -13,7 +13,7 @@ fn refusal(exit_code: u8, message: Str) -> CommandResult {
 
 test "reads a file or standard input" with scenarios {
   with_tool(() => {
-    expect run_command("tap.txt") == CommandResult { stdout: "12 drips\n" }
+    expect run_command("tap.txt") == CommandResult { stdout: "12 drips at 120 bpm\n" }
     expect run_command("-", input: waltz) == run_command("tap.txt")
   })
 }
@@ -21,6 +21,7 @@ test "reads a file or standard input" with scenarios {
 test "says what's wrong with the input" with scenarios {
   with_tool(() => {
     expect run_command("x") == refusal(2, "\"x\": no such file or folder")
+    expect run_command("-", input: "1 1\n") == refusal(1, "too few separate drips to find a pulse")
     expect run_command("-", input: "1 1\n2 loud\n")
       == refusal(1, "line 2: the strength must be a number, 0 or more")
   })

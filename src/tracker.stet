@@ -48,7 +48,7 @@ pub data Landing { time: Int, tick: Int }
 pub data Track { landings: List<Landing>, score: F64 }
 
 // A drip, and how it compares with those around it.
-pub type Onset {
+pub data Onset {
   time: Int,
   wait: F64,  // since the drip before
   usual_gap: F64,

@@ -1,0 +1,96 @@
+// Weighs the possible tempos, and lays out the beats of the most plausible.
+import ./drips { Drip, in_seconds }
+import ./tracker { Landing, Onset, Track, ticks_per_beat }
+
+// The times at which the beats start, and then the time at which the last one ends. The first may
+// be before 0, if the drips begin partway through a beat.
+pub type Beats = List<Int> where it.size >= 2 and every i in 1..it.size { it[i - 1] < it[i] }
+
+// A tempo that was weighed. `bpm` is its median, and a score of 0 is no better than chance.
+pub data Tempo { bpm: F64, score: F64 }
+
+// The tempos come best first, and the beats belong to the best.
+pub data Pulse { tempos: List<Tempo>, beats: Beats }
+
+pub data NoPulse {}
+
+// Every drip falls within the beats that this returns. The drips have to be in order.
+pub fn find(drips: [Drip]) -> Pulse {
+  if drips.size < 2 { fail NoPulse {} }
+  onsets = tracker.onsets(drips)
+  var tempos = List<Tempo>(), best_score = -F64.infinity(), landings = List<Landing>()
+  for period in starting_periods(onsets[0]) {
+    track = tracker.follow(onsets, period)
+    tempo = weigh(track) else continue
+    tempos.push(tempo)
+    if tempo.score > best_score {
+      best_score = tempo.score
+      landings = track.landings
+    }
+  }
+
+  if tempos.is_empty() { fail NoPulse {} }
+  beats = lay_beats(landings, drips[0].time, drips[drips.size - 1].time)
+  Pulse { tempos: distinct(tempos), beats }
+}
+
+// These are close enough together that the tracker finds any tempo between two of them.
+fn starting_periods(first: Onset) -> List<F64> {
+  slowest = (first.usual_gap * 1.3).clamp(2.0, tracker.longest_period)
+  var periods = List<F64>(), period = 0.2
+  while period <= slowest {
+    periods.push(period)
+    period *= 1.15
+  }
+
+  periods
+}
+
+// Returns none if too few drips landed to have a tempo.
+fn weigh(track: Track) -> Tempo? {
+  if track.landings.size < 2 { return none }
+  periods = List.filled_by(track.landings.size - 1, i => {
+    (earlier, later) = (track.landings[i], track.landings[i + 1])
+    in_seconds(later.time - earlier.time) * F64(ticks_per_beat) / F64(later.tick - earlier.tick)
+  })
+
+  bpm = 60.0 / periods.sorted_by(period => period)[periods.size / 2]
+  Tempo { bpm, score: track.score - awkwardness(bpm) }
+}
+
+// People hear a beat most readily near 100 a minute, and hear faster drips as subdivisions. Slow
+// tempos are let off lightly, since a slowing tap is expected to reach them.
+fn awkwardness(bpm: F64) -> F64 {
+  octaves = (bpm / 100.0).log2()
+  if octaves > 0.0 { 0.9 * octaves * octaves } else { -0.2 * octaves }
+}
+
+// Many starting periods lead to the same tempo. This keeps the best score for each, best first.
+fn distinct(tempos: [Tempo]) -> List<Tempo> {
+  var kept = List<Tempo>()
+  for tempo in tempos.sorted_by(tempo => -tempo.score) {
+    if kept.all(better => (tempo.bpm / better.bpm).ln().abs() > 0.1) { kept.push(tempo) }
+  }
+
+  kept
+}
+
+// A beat that has a drip on it starts exactly with that drip, so that the two never sound apart.
+fn lay_beats(landings: [Landing], first_time: Int, last_time: Int) -> Beats {
+  var beat = 0
+  while time_of_tick(landings, beat * ticks_per_beat) > first_time { beat -= 1 }
+  var beats = List<Int>()
+  loop {
+    time = time_of_tick(landings, beat * ticks_per_beat)
+    beats.push(time)
+    if time > last_time { return beats }
+    beat += 1
+  }
+}
+
+// Interpolates between the landings on each side, or beyond the ends, carries on from the last two.
+fn time_of_tick(landings: [Landing], tick: Int) -> Int {
+  after = landings.partition_point(landing => landing.tick <= tick).clamp(1, landings.size - 1)
+  (earlier, later) = (landings[after - 1], landings[after])
+  earlier.time + (later.time - earlier.time) * (tick - earlier.tick) / (later.tick - earlier.tick)
+}

@@ -1,0 +1,70 @@
+import ./drips { second }
+import ./taps { Tap, at }
+
+// Whether the beats are the true ones, to a fifth of a beat, with none added or left out.
+fn finds_true_beats(tap: Tap, seed: u64) -> Bool {
+  recording = tap.record(seed)
+  beats = find(recording.drips).beats
+  truth = recording.beats
+  offset = beats.find_min_by(time => (time - truth[0]).abs()) else return false
+
+  // The last two beats may have no drips.
+  for i in 0..truth.size - 2 {
+    time = beats.get(offset + i) else return false
+    if (time - truth[i]).abs() * 5 > truth[i + 1] - truth[i] { return false }
+  }
+
+  true
+}
+
+test "follows taps that slow down, speed up, crawl or have no accents" {
+  tap = each(
+    Tap {},
+    Tap { first_period: 0.3, last_period: 0.45 },
+    Tap { first_period: 0.4, last_period: 1.6 },
+    Tap { first_period: 0.9, last_period: 0.5 },
+    Tap { first_period: 8.0, last_period: 12.0 },
+    Tap { accents: [1.0] },
+    Tap { accents: [1.0, 0.4] },
+  )
+
+  expect finds_true_beats(tap, each(1, 2))
+}
+
+test "follows a ragged tap with missing beats, halves and strays" {
+  tap = Tap { jitter: 0.025, halves: 0.2, missing: 0.1, strays: 0.1 }
+  expect finds_true_beats(tap, each(1, 2, 3, 4, 5, 6))
+}
+
+test "lists each tempo once, best first" {
+  tempos = find(Tap { last_period: 0.5, jitter: 0.0 }.record(1).drips).tempos
+  expect tempos[0].bpm == 120.0
+  expect tempos.count(tempo => 110.0 < tempo.bpm < 130.0) == 1
+  expect tempos.any(tempo => tempo.bpm == 60.0)
+  expect tempos.map(tempo => -tempo.score).is_sorted()
+}
+
+test "a beat starts with its drip, and one with no drip falls between its neighbors" {
+  drips = [1.0, 1.5, 2.02, 3.1, 3.65].map(time => at(time))
+  expect find(drips).beats
+    == [1_000_000, 1_500_000, 2_020_000, 2_560_000, 3_100_000, 3_650_000, 4_200_000]
+}
+
+expect find([]) fails NoPulse {}
+expect find([at(1.0)]) fails NoPulse {}
+expect find([at(1.0), at(1.0), at(1.001)]) fails NoPulse {}
+
+test "the beats cover any drips at all" (waits: List<u16>, unit: u8) {
+  var drips = List<Drip>(), time = 0
+  for wait in waits.first_items(30) {
+    time += Int(wait) * unit
+    drips.push(Drip { time, strength: F64(wait % 5) / 4.0 })
+  }
+
+  beats = find(drips).beats catch NoPulse {} {
+    expect drips.size < 2 or time - drips[0].time < second / 2
+    return
+  }
+
+  expect beats[0] <= drips[0].time and time < beats[beats.size - 1]
+}
