@@ -1,6 +1,7 @@
 import cli
 import io
 import ./drips
+import ./meter
 import ./pulse
 
 // Finds the pulse and meter in a list of drips, and plays along with them.
@@ -14,7 +15,9 @@ fn run(options: Options) {
   text = io.reader_or_stdin(options.file.path()).read_all().utf8_lossy()
   all_drips = drips.parse(text)
   found = pulse.find(all_drips)
-  Console.print("{all_drips.size} drips at {found.tempos[0].bpm.to_fixed(0)} bpm")
+  verdict = meter.judge(meter.weigh(all_drips, found.beats))
+  meters = ([verdict.best] + verdict.rivals).map(fit => fit.meter.title).join(" or ")
+  Console.print("{all_drips.size} drips at {found.tempos[0].bpm.to_fixed(0)} bpm, in {meters}")
 }
 
 fn main() -> u8 {

@@ -13,7 +13,7 @@ fn refusal(exit_code: u8, message: Str) -> CommandResult {
 
 test "reads a file or standard input" with scenarios {
   with_tool(() => {
-    expect run_command("tap.txt") == CommandResult { stdout: "12 drips at 120 bpm\n" }
+    expect run_command("tap.txt") == CommandResult { stdout: "12 drips at 120 bpm, in threes\n" }
     expect run_command("-", input: waltz) == run_command("tap.txt")
   })
 }

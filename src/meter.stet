@@ -1,0 +1,90 @@
+// Decides whether the beats group in twos, threes or fours.
+import ./drips { Drip }
+
+// A tie goes to the meter that's listed first, so drips with no accents become a waltz.
+pub table Meter | beats: Int | title: Str {
+  three         | 3          | "threes"
+  two           | 2          | "twos"
+  four          | 4          | "fours"
+}
+
+// The percentage of the variation in the beats' accents that a meter explains.
+pub type Score = Int where 0 <= it <= 100
+
+// `downbeat` is the first beat that begins a bar.
+pub data Fit { meter: Meter, score: Score, downbeat: Size } where downbeat < meter.beats
+
+// The rivals are the other meters that score nearly as well as the best.
+pub data Verdict { best: Fit, rivals: List<Fit> }
+
+const nearly_alike = 8
+
+pub fn judge(fits: [Fit]) -> Verdict {
+  require fits.size > 0
+  claim fits.has(result.best) and every fit in fits { fit.score <= result.best.score }
+  claim every fit in fits {
+    result.rivals.has(fit)
+      == (fit.meter != result.best.meter and result.best.score - fit.score <= 8)
+  }
+
+  best = fits.min_by(fit => -fit.score) else panic("there's at least one fit")
+  rivals = fits.filter(fit => fit.meter != best.meter and fit.score >= best.score - nearly_alike)
+  Verdict { best, rivals }
+}
+
+// Returns how well each meter fits, in the order of `Meter.all`.
+pub fn weigh(drips: [Drip], beats: [Int]) -> List<Fit> {
+  heard = accents(strengths(drips, beats))
+  Meter.all.map(meter => fit(meter, heard))
+}
+
+// Returns the strength of the strongest drip on each beat, or 0 if it has none.
+fn strengths(drips: [Drip], beats: [Int]) -> List<F64> {
+  List.filled_by(beats.size - 1, beat => {
+    reach = (beats[beat + 1] - beats[beat]) / 12
+    from = drips.partition_point(drip => drip.time < beats[beat] - reach)
+    to = drips.partition_point(drip => drip.time <= beats[beat] + reach)
+    drips[from..to].map(drip => drip.strength).max() else 0.0
+  })
+}
+
+// Measures each beat against the strong ones among the twelve around it, so that a tap that fades
+// keeps its accents. The upper quartile and the cap stop one freak drip from drowning the rest.
+fn accents(strengths: [F64]) -> List<F64> {
+  width = min(12, strengths.size)
+  List.filled_by(strengths.size, beat => {
+    if strengths[beat] == 0.0 { return 0.0 }
+    from = (beat - width / 2).clamp(0, strengths.size - width)
+    near = strengths[from..from + width].filter(each => each > 0.0).sorted_by(each => each)
+    min(strengths[beat] / near[near.size * 3 / 4], 1.5)
+  })
+}
+
+fn fit(meter: Meter, accents: [F64]) -> Fit {
+  matches = List.filled_by(meter.beats, downbeat => {
+    correlation(accents, List.filled_by(accents.size, beat => stress(meter, beat - downbeat)))
+  })
+
+  downbeat = matches.find_min_by(each => -each) else panic("a bar has beats")
+  percent = (max(matches[downbeat], 0.0).powi(2) * 100.0).round()
+  Fit { meter, downbeat, score: percent.to_int(0, 100) else panic("a correlation is at most 1") }
+}
+
+// How strong a beat should be, counting from a downbeat. Four has a lesser stress halfway through.
+fn stress(meter: Meter, beat: Int) -> F64 {
+  count = beat.floor_mod(meter.beats)
+  if count == 0 { 1.0 } else if meter == :four and count == 2 { 0.3 } else { 0.0 }
+}
+
+fn correlation(xs: [F64], ys: [F64]) -> F64 {
+  // This keeps differences of a percent or so, which nobody would hear, from counting as accents.
+  floor = 1e-4
+  covariance(xs, ys) / ((covariance(xs, xs) + floor) * (covariance(ys, ys) + floor)).sqrt()
+}
+
+fn covariance(xs: [F64], ys: [F64]) -> F64 {
+  (x_mean, y_mean) = (mean(xs), mean(ys))
+  mean(List.filled_by(xs.size, i => (xs[i] - x_mean) * (ys[i] - y_mean)))
+}
+
+fn mean(xs: [F64]) -> F64 { xs.sum() / F64(xs.size) }
