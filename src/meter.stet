@@ -39,7 +39,7 @@ pub fn weigh(drips: [Drip], beats: [Int]) -> List<Fit> {
 }
 
 // Returns the strength of the strongest drip on each beat, or 0 if it has none.
-fn strengths(drips: [Drip], beats: [Int]) -> List<F64> {
+pub fn strengths(drips: [Drip], beats: [Int]) -> List<F64> {
   List.filled_by(beats.size - 1, beat => {
     reach = (beats[beat + 1] - beats[beat]) / 12
     from = drips.partition_point(drip => drip.time < beats[beat] - reach)

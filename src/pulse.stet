@@ -1,12 +1,13 @@
 // Weighs the possible tempos, and lays out the beats of the most plausible.
 import ./drips { Drip, in_seconds }
-import ./tracker { Landing, Onset, Track, ticks_per_beat }
+import ./meter
+import ./tracker { Landing, Onset, ticks_per_beat }
 
 // The times at which the beats start, and then the time at which the last one ends. The first may
 // be before 0, if the drips begin partway through a beat.
 pub type Beats = List<Int> where it.size >= 2 and every i in 1..it.size { it[i - 1] < it[i] }
 
-// A tempo that was weighed. `bpm` is its median, and a score of 0 is no better than chance.
+// A tempo that was weighed. `bpm` is its median, and scores only mean something beside each other.
 pub data Tempo { bpm: F64, score: F64 }
 
 // The tempos come best first, and the beats belong to the best.
@@ -18,19 +19,19 @@ pub data NoPulse {}
 pub fn find(drips: [Drip]) -> Pulse {
   if drips.size < 2 { fail NoPulse {} }
   onsets = tracker.onsets(drips)
-  var tempos = List<Tempo>(), best_score = -F64.infinity(), landings = List<Landing>()
+  var tempos = List<Tempo>(), best: (F64, Beats)? = none
   for period in starting_periods(onsets[0]) {
     track = tracker.follow(onsets, period)
-    tempo = weigh(track) else continue
-    tempos.push(tempo)
-    if tempo.score > best_score {
-      best_score = tempo.score
-      landings = track.landings
-    }
+    if track.landings.size < 2 { continue }
+    beats = lay_beats(track.landings, drips[0].time, drips[drips.size - 1].time)
+    bpm = median_bpm(track.landings)
+    score = track.score + accent_fit(drips, beats) - awkwardness(bpm)
+    tempos.push(Tempo { bpm, score })
+    if best is some((best_score, _)) and best_score >= score { continue }
+    best = (score, beats)
   }
 
-  if tempos.is_empty() { fail NoPulse {} }
-  beats = lay_beats(landings, drips[0].time, drips[drips.size - 1].time)
+  (_, beats) = best else fail NoPulse {}
   Pulse { tempos: distinct(tempos), beats }
 }
 
@@ -46,16 +47,22 @@ fn starting_periods(first: Onset) -> List<F64> {
   periods
 }
 
-// Returns none if too few drips landed to have a tempo.
-fn weigh(track: Track) -> Tempo? {
-  if track.landings.size < 2 { return none }
-  periods = List.filled_by(track.landings.size - 1, i => {
-    (earlier, later) = (track.landings[i], track.landings[i + 1])
+fn median_bpm(landings: [Landing]) -> F64 {
+  periods = List.filled_by(landings.size - 1, i => {
+    (earlier, later) = (landings[i], landings[i + 1])
     in_seconds(later.time - earlier.time) * F64(ticks_per_beat) / F64(later.tick - earlier.tick)
   })
 
-  bpm = 60.0 / periods.sorted_by(period => period)[periods.size / 2]
-  Tempo { bpm, score: track.score - awkwardness(bpm) }
+  60.0 / periods.sorted_by(period => period)[periods.size / 2]
+}
+
+// Timing alone can't tell a beat from one that's twice as fast. The better one has the strong drips
+// on it, and falls into bars.
+fn accent_fit(drips: [Drip], beats: [Int]) -> F64 {
+  on_beats = meter.strengths(drips, beats).map(strength => strength * strength).sum()
+  in_all = drips.map(drip => drip.strength * drip.strength).sum()
+  grouping = F64(meter.judge(meter.weigh(drips, beats)).best.score) / 100.0
+  if in_all > 0.0 { on_beats / in_all * (1.0 + 1.2 * grouping) } else { 0.0 }
 }
 
 // People hear a beat most readily near 100 a minute, and hear faster drips as subdivisions. Slow

@@ -36,6 +36,17 @@ test "follows a ragged tap with missing beats, halves and strays" {
   expect finds_true_beats(tap, each(1, 2, 3, 4, 5, 6))
 }
 
+test "faint drips between the beats don't double the tempo" {
+  bars: List<List<F64>> = [[1.0, 0.5], [1.0, 0.45, 0.5], [1.0, 0.4, 0.7, 0.4]]
+  accents = bars[each(0..3)]
+  expect finds_true_beats(Tap { accents, halves: 1.0, last_period: each(0.8, 1.3) }, 1)
+}
+
+test "a sloppy tap isn't heard at half its speed" {
+  tap = Tap { accents: [1.0, 0.9, 0.9], first_period: 1.0, last_period: 1.5, jitter: 0.04 }
+  expect finds_true_beats(tap, each(0, 1, 2, 3))
+}
+
 test "lists each tempo once, best first" {
   tempos = find(Tap { last_period: 0.5, jitter: 0.0 }.record(1).drips).tempos
   expect tempos[0].bpm == 120.0

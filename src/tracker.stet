@@ -29,7 +29,7 @@ const stray_share = 0.08
 const margin = 12.0
 const max_guesses = 16
 
-// The places in a beat, and how likely each is to have a drip.
+// The places in a beat, and how likely each is to have a drip until the tap shows otherwise.
 table Place      | tick: Int | chance: F64 {
   beat           | 0         | 0.85
   half           | 6         | 0.25
@@ -38,8 +38,6 @@ table Place      | tick: Int | chance: F64 {
   quarter        | 3         | 0.04
   three_quarters | 9         | 0.05
 }
-
-const empty_beat_score = Place.all.map(place => (1.0 - place.chance).ln()).sum()
 
 // A drip that the beat accounts for. The tick counts from the first beat.
 pub data Landing { time: Int, tick: Int }
@@ -127,11 +125,30 @@ fn Filter.corrected(self, time: F64) -> (Filter, F64)? {
 }
 
 // One way to read the drips so far. `parent` is its place among the guesses for the drip before.
-type Guess { filter: Filter, latest: Landing?, score: F64, parent: Int }
+type Guess {
+  filter: Filter,
+  latest: Landing? = none,
+  landed: [Int; 6] = [0; 6],  // how many drips each Place has had
+  score: F64 = 0.0,
+  parent: Int = 0,
+}
 
-fn place_score(place: Place, onset: Onset) -> F64 {
+// A tap that keeps dripping on a subdivision is expected to go on doing so.
+fn Guess.chance(self, place: Place) -> F64 {
+  beats = F64(@latest?.tick else 0) / F64(ticks_per_beat)
+  (F64(@landed[Int(place)]) / (beats + 3.0)).clamp(place.chance, Place.beat.chance)
+}
+
+fn Guess.place_score(self, place: Place, onset: Onset) -> F64 {
   strength_fit = if place == :beat { 0.6 + 0.8 * onset.rank } else { 1.6 - 1.2 * onset.rank }
-  (place.chance / (1.0 - place.chance) * strength_fit * onset.usual_gap).ln()
+  chance = @chance(place)
+  (chance / (1.0 - chance) * strength_fit * onset.usual_gap).ln()
+}
+
+fn Guess.empty_beat_score(self) -> F64 {
+  var chance = 1.0
+  for place in Place.all { chance *= 1.0 - @chance(place) }
+  chance.ln()
 }
 
 // Adds a guess for each thing that this drip could be.
@@ -140,12 +157,14 @@ fn Guess.branch(self, onset: Onset, parent: Int, edit guesses: List<Guess>) {
   period = @filter.period
 
   // A long silence says no more about the tempo than a short one does.
-  score = @score + min(onset.wait, 4.0 * onset.usual_gap) / period * empty_beat_score
+  score = @score + min(onset.wait, 4.0 * onset.usual_gap) / period * @empty_beat_score()
   guesses.push(Guess { ..self, score: score + stray_share.ln(), parent })
 
   elapsed = (time - @filter.time) / period
   for place in Place.all {
-    placed = score + place_score(place, onset)
+    placed = score + @place_score(place, onset)
+    var landed = @landed
+    landed[Int(place)] += 1
     tick = if @latest is some(latest) { nearest_tick(place, latest, elapsed) } else { place.tick }
     landing = Landing { time: onset.time, tick }
     if @latest is some(latest) and elapsed < F64(pause_beats) {
@@ -153,11 +172,17 @@ fn Guess.branch(self, onset: Onset, parent: Int, edit guesses: List<Guess>) {
       beats = F64(tick - latest.tick) / F64(ticks_per_beat)
       for (prior, cost) in [(@filter, 0.0), (@filter.lurched(), lurch_chance.ln())] {
         (filter, density) = prior.advanced(beats).corrected(time) else continue
-        guesses.push(Guess { filter, latest: landing, score: placed + cost + density, parent })
+        guesses.push(Guess {
+          filter,
+          latest: landing,
+          landed,
+          score: placed + cost + density,
+          parent,
+        })
       }
     } else {
       filter = Filter.starting(time, period)
-      guesses.push(Guess { filter, latest: landing, score: placed - period.ln(), parent })
+      guesses.push(Guess { filter, latest: landing, landed, score: placed - period.ln(), parent })
     }
   }
 }
@@ -198,7 +223,7 @@ fn best_guesses(take guesses: List<Guess>) -> List<Guess> {
 
 // Returns the most plausible reading of the drips, if a beat starts at about `period` seconds.
 pub fn follow(onsets: [Onset], period: F64) -> Track {
-  start = Guess { filter: Filter.starting(0.0, period), latest: none, score: 0.0, parent: 0 }
+  start = Guess { filter: Filter.starting(0.0, period) }
   var guesses: List<Guess> = [start], history = List<List<(Int, Landing?)>>()
   for onset in onsets {
     var branches = List<Guess>()
