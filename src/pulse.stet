@@ -1,5 +1,6 @@
 // Weighs the possible tempos, and lays out the beats of the most plausible.
 import ./drips { Drip, in_seconds }
+import ./grid
 import ./meter
 import ./tracker { Landing, Onset, ticks_per_beat }
 
@@ -88,9 +89,8 @@ fn lay_beats(landings: [Landing], first_time: Int, last_time: Int) -> Beats {
   while time_of_tick(landings, beat * ticks_per_beat) > first_time { beat -= 1 }
   var beats = List<Int>()
   loop {
-    time = time_of_tick(landings, beat * ticks_per_beat)
-    beats.push(time)
-    if time > last_time { return beats }
+    beats.push(time_of_tick(landings, beat * ticks_per_beat))
+    if grid.covers(beats, last_time) { return beats }
     beat += 1
   }
 }

@@ -77,5 +77,5 @@ test "the beats cover any drips at all" (waits: List<u16>, unit: u8) {
     return
   }
 
-  expect beats[0] <= drips[0].time and time < beats[beats.size - 1]
+  expect drips.all(drip => grid.covers(beats, drip.time))
 }

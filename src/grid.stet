@@ -1,0 +1,92 @@
+// Decides how the beats divide, and which subdivision a drip is on, if any.
+import ./drips { Drip }
+
+// A drip is on a subdivision if it's within 1/precision of a beat of it. `counts` is how the parts
+// after the first are counted aloud.
+pub table Division | parts: Int | precision: Int | title: Str | counts: Str {
+  halves           | 2          | 12             | "halves"   | "&"
+  thirds           | 3          | 12             | "thirds"   | "&a"
+  quarters         | 4          | 16             | "quarters" | "e&a"
+  sixths           | 6          | 24             | "sixths"   | "--&--"
+}
+
+// `part` counts from 0, which is on the beat. It's none for a stray, which falls during its beat.
+pub data Spot { beat: Size, part: Size? }
+
+// Whether a moment that's `offset` into a beat is on this part of it. The last part is the end.
+spec fn is_on(offset: Int, length: Int, division: Division, part: Int) -> Bool {
+  (offset * division.parts - part * length).abs() * division.precision <= length * division.parts
+}
+
+fn nearest_part(offset: Int, length: Int, division: Division) -> Size? {
+  require 0 <= offset < length
+  claim match result {
+    some(part) => part <= division.parts and is_on(offset, length, division, part)
+    none => every part in 0..=division.parts { not is_on(offset, length, division, part) }
+  }
+
+  for part in 0..=division.parts {
+    distance = (offset * division.parts - part * length).abs()
+    if distance * division.precision <= length * division.parts { return part }
+  }
+
+  none
+}
+
+// Whether the beats reach this time, and it isn't so near their end as to be on the beat after.
+pub fn covers(beats: [Int], time: Int) -> Bool {
+  if beats.size < 2 { return false }
+  (last_start, end) = (beats[beats.size - 2], beats[beats.size - 1])
+  beats[0] <= time < end and (end - time) * 12 > end - last_start
+}
+
+spec fn is_during(time: Int, beats: [Int], beat: Int) -> Bool {
+  0 <= beat < beats.size - 1 and beats[beat] <= time < beats[beat + 1]
+}
+
+spec fn is_at(time: Int, beats: [Int], division: Division, beat: Int, part: Int) -> Bool {
+  is_during(time, beats, beat)
+    and is_on(time - beats[beat], beats[beat + 1] - beats[beat], division, part)
+}
+
+// A drip that's given a subdivision is close to it, and a stray is close to none.
+pub spec fn is_true_spot(spot: Spot, time: Int, beats: [Int], division: Division) -> Bool {
+  spot.beat < beats.size - 1 and match spot.part {
+    some(part) => part < division.parts
+      and (is_at(time, beats, division, spot.beat, part)
+        or (part == 0 and is_at(time, beats, division, spot.beat - 1, division.parts)))
+    none => is_during(time, beats, spot.beat)
+      and every part in 0..=division.parts { not is_at(time, beats, division, spot.beat, part) }
+  }
+}
+
+pub fn locate(time: Int, beats: [Int], division: Division) -> Spot {
+  require covers(beats, time)
+  claim is_true_spot(result, time, beats, division)
+
+  var beat = 0, after = beats.size - 1
+  while after - beat > 1 {
+    invariant 0 <= beat < after < beats.size and beats[beat] <= time < beats[after]
+
+    middle = (beat + after) / 2
+    if beats[middle] <= time { beat = middle } else { after = middle }
+  }
+
+  part = nearest_part(time - beats[beat], beats[beat + 1] - beats[beat], division)
+  if part == division.parts { Spot { beat: beat + 1, part: 0 } } else { Spot { beat, part } }
+}
+
+// A fine grid would catch half of all strays by luck. So this chooses the one that catches the most
+// drips beyond what luck would, and keeps to halves unless another is clearly better.
+pub fn choose_division(drips: [Drip], beats: [Int]) -> Division {
+  off_beat = drips.filter(drip => locate(drip.time, beats, :halves).part != 0)
+  count = F64(off_beat.size)
+  Division.all.min_by(division => {
+    caught = off_beat.count(drip => locate(drip.time, beats, division).part is not none)
+
+    // The drips that are off the beat fall in five sixths of it.
+    share = F64(2 * (division.parts - 1)) / F64(division.precision) * 6.0 / 5.0
+    doubt = if division == :halves { 0.0 } else { count.sqrt() }
+    count * share + doubt - F64(caught)
+  }) else panic("there are divisions")
+}
