@@ -1,23 +1,26 @@
 import cli
 import io
+import ./analysis
 import ./drips
-import ./meter
+import ./meter { Meter }
 import ./pulse
+import ./report
 
 // Finds the pulse and meter in a list of drips, and plays along with them.
 data Options {
   file: cli.FileOrDash,  // a time in seconds and a strength on each line, or - for standard input
+  meter: BeatsPerBar?,   // use this many beats in a bar, whichever scores best
 }
 
-Options is cli.Cli { file as "DRIPS" }
+type BeatsPerBar = Int where 2 <= it <= 4
+
+Options is cli.Cli { file as "DRIPS", meter as "--meter BEATS" }
 
 fn run(options: Options) {
   text = io.reader_or_stdin(options.file.path()).read_all().utf8_lossy()
-  all_drips = drips.parse(text)
-  found = pulse.find(all_drips)
-  verdict = meter.judge(meter.weigh(all_drips, found.beats))
-  meters = ([verdict.best] + verdict.rivals).map(fit => fit.meter.title).join(" or ")
-  Console.print("{all_drips.size} drips at {found.tempos[0].bpm.to_fixed(0)} bpm, in {meters}")
+  wanted = Meter.all.first_where(each => each.beats == options.meter)
+  found = analysis.analyze(drips.parse(text), wanted)
+  io.with_stdout(add => add(report.text(found)))
 }
 
 fn main() -> u8 {

@@ -3,6 +3,20 @@ import server/scenarios { CommandResult, run_command }
 
 const waltz = "0 9\n0.5 4\n1 4\n1.5 9\n2 4\n2.25 2\n2.5 4\n3 9\n3.5 4\n3.69 1\n4 4\n4.5 9\n"
 
+const waltz_report = """
+  12 drips: 11 on beats or their halves, and 1 stray.
+  The pulse starts at 120 bpm and ends at 120.
+  The beats group in threes.
+  Tempos weighed: 120 bpm (4.2), 60 bpm (2.0), 240 bpm (1.4)
+  Meters weighed: threes (100), fours (1), twos (0)
+
+   bar    start  bpm | 1 & 2 & 3 & | strays
+     1     0.00  120 | O . o . o . |
+     2     1.50  120 | O . o o o . |
+     3     3.00  120 | O . o . o . | x3.690
+     4     4.50  120 | O .         |
+  """
+
 fn with_tool(scene: fn()) {
   scenarios.run(main, autostart: false, files: [("tap.txt", waltz)], scene)
 }
@@ -13,8 +27,15 @@ fn refusal(exit_code: u8, message: Str) -> CommandResult {
 
 test "reads a file or standard input" with scenarios {
   with_tool(() => {
-    expect run_command("tap.txt") == CommandResult { stdout: "12 drips at 120 bpm, in threes\n" }
+    expect run_command("tap.txt") == CommandResult { stdout: "{waltz_report}\n" }
     expect run_command("-", input: waltz) == run_command("tap.txt")
+  })
+}
+
+test "--meter overrides the best meter" with scenarios {
+  with_tool(() => {
+    expect run_command("tap.txt --meter 4").stdout.contains("| 1 & 2 & 3 & 4 & |")
+    expect run_command("tap.txt --meter 5").exit_code == 2
   })
 }
 

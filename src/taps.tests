@@ -43,3 +43,15 @@ pub fn Tap.record(self, seed: u64) -> Recording {
 
   Recording { drips: heard.sorted_by(drip => drip.time), beats }
 }
+
+// Drips with any spacing and strengths, including ties. The last two ensure that there's a pulse.
+pub fn any_drips(waits: [u16], unit: u8) -> List<Drip> {
+  var heard = List<Drip>(), time = 0
+  for wait in waits.first_items(20) {
+    time += Int(wait) * Int(unit) / 4
+    heard.push(Drip { time, strength: F64(wait % 5) / 4.0 })
+  }
+
+  heard
+    + [Drip { time: time + second, strength: 1.0 }, Drip { time: time + 2 * second, strength: 1.0 }]
+}

@@ -1,0 +1,104 @@
+// Says what was found, and writes the chart as text.
+import ./analysis { Analysis }
+import ./chart { Bar, Chart }
+import ./drips { in_seconds }
+
+pub fn text(analysis: Analysis) -> Text {
+  tempos = analysis.tempos.first_items(3)
+    .map(tempo => "{tempo.bpm.to_fixed(0)} bpm ({tempo.score.to_fixed(1)})")
+  meters = analysis.fits.sorted_by(fit => -fit.score).map(fit => "{fit.meter.title} ({fit.score})")
+  lines: List<Text> = [
+    drips_sentence(analysis.chart),
+    tempo_sentence(analysis.chart),
+    meter_sentence(analysis),
+    "Tempos weighed: {tempos.join(", ")}",
+    "Meters weighed: {meters.join(", ")}",
+    "",
+  ]
+
+  (lines + chart_lines(analysis.chart)).join("\n") + "\n"
+}
+
+pub fn drips_sentence(chart: Chart) -> Text {
+  strays = chart.stray_count()
+  placed = "{chart.drips.size - strays} on beats or their {chart.division.title}"
+  "{chart.drips.size} drips: {placed}, and {strays.with_noun("stray", "strays")}."
+}
+
+pub fn tempo_sentence(chart: Chart) -> Text {
+  // A short bar has too few beats to even out their jitter.
+  full_bars = chart.bars.filter(bar => bar.beat_count() == chart.meter.beats)
+  bars = if full_bars.is_empty() { chart.bars[..] } else { full_bars[..] }
+  (first, last) = (chart.bpm(bars[0]), chart.bpm(bars[bars.size - 1]))
+  "The pulse starts at {first.to_fixed(0)} bpm and ends at {last.to_fixed(0)}."
+}
+
+pub fn meter_sentence(analysis: Analysis) -> Text {
+  best = analysis.verdict.best.meter
+  rivals = analysis.verdict.rivals.map(fit => fit.meter.title)
+  var sentence = "The beats group in {best.title}"
+  if not rivals.is_empty() {
+    sentence.add(", but {rivals.join(" and ")} score nearly alike")
+  }
+
+  if analysis.chart.meter != best {
+    sentence.add(". They're charted in {analysis.chart.meter.title}, as you asked")
+  }
+
+  sentence + "."
+}
+
+fn chart_lines(chart: Chart) -> List<Text> {
+  average = chart.drips.map(drip => drip.strength).sum() / F64(chart.drips.size)
+  var lines: List<Text> = [row("bar", "start", "bpm", counts(chart), "strays")]
+  for index, bar in chart.bars {
+    start = in_seconds(chart.beats[bar.first_beat]).to_fixed(2)
+    number = "{chart.bar_number(index)}"
+    bpm = chart.bpm(bar).to_fixed(0)
+    lines.push(row(number, start, bpm, cells(chart, bar, average), strays(chart, bar)))
+  }
+
+  lines
+}
+
+fn row(bar: Str, start: Str, bpm: Str, cells: [Text], strays: Str) -> Text {
+  grid = cells.map(cell => cell.pad_end(1)).join(" ")
+  "{bar.pad_start(4)} {start.pad_start(8)} {bpm.pad_start(4)} | {grid} | {strays}".trim_end()
+}
+
+fn counts(chart: Chart) -> List<Text> {
+  var cells = List<Text>()
+  for count in 1..=chart.meter.beats {
+    cells.push("{count}")
+    for syllable in chart.division.counts.chars { cells.push("{syllable}") }
+  }
+
+  cells
+}
+
+// A cell has an O for each strong drip on it, and an o for each weak one. It's a dot if it has
+// neither, and blank if a short bar doesn't reach it.
+fn cells(chart: Chart, bar: Bar, average: F64) -> List<Text> {
+  parts = chart.division.parts
+  var cells = List.filled_by(chart.meter.beats * parts, _ => Text())
+  for drip in bar.drips {
+    spot = chart.spots[drip]
+    part = spot.part else continue
+    symbol = if chart.drips[drip].strength > average * 1.05 { "O" } else { "o" }
+    cells[chart.count_of(spot.beat) * parts + part].add(symbol)
+  }
+
+  first = chart.count_of(bar.first_beat) * parts
+  for edit cell in cells[first..first + bar.beat_count() * parts] {
+    if cell.is_empty() { cell = "." }
+  }
+
+  cells
+}
+
+fn strays(chart: Chart, bar: Bar) -> Text {
+  bar.drips
+    .filter(drip => chart.spots[drip].part is none)
+    .map(drip => "x{in_seconds(chart.drips[drip].time).to_fixed(3)}")
+    .join(" ")
+}
