@@ -12,5 +12,6 @@ pub fn analyze(drips: [Drip], wanted: Meter? = none) -> Analysis {
   fits = meter.weigh(drips, found.beats)
   verdict = meter.judge(fits)
   fit = fits.first_where(fit => fit.meter == wanted) else verdict.best
-  Analysis { tempos: found.tempos, fits, verdict, chart: chart.lay_out(drips, found.beats, fit) }
+  beats = meter.align(drips, found.beats, fit.meter)
+  Analysis { tempos: found.tempos, fits, verdict, chart: chart.lay_out(drips, beats, fit) }
 }

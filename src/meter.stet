@@ -1,5 +1,6 @@
 // Decides whether the beats group in twos, threes or fours.
 import ./drips { Drip }
+import ./phrases { Phrase }
 
 // A tie goes to the meter that's listed first, so drips with no accents become a waltz.
 pub table Meter | beats: Int | title: Str {
@@ -34,8 +35,19 @@ pub fn judge(fits: [Fit]) -> Verdict {
 
 // Returns how well each meter fits, in the order of `Meter.all`.
 pub fn weigh(drips: [Drip], beats: [Int]) -> List<Fit> {
-  heard = accents(strengths(drips, beats))
+  heard = accents_by_phrase(phrases.split(drips, beats), drips, beats)
   Meter.all.map(meter => fit(meter, heard))
+}
+
+// Returns the beats with each pause made to fit, so that the meter's bars can run through it.
+pub fn align(drips: [Drip], beats: [Int], meter: Meter) -> List<Int> {
+  found = phrases.split(drips, beats)
+  downbeats = accents_by_phrase(found, drips, beats).map(heard => best_downbeat(meter, heard))
+  phrases.join(found, downbeats, beats, meter.beats)
+}
+
+fn accents_by_phrase(found: [Phrase], drips: [Drip], beats: [Int]) -> List<List<F64>> {
+  found.map(phrase => accents(strengths(drips, beats[phrase.first_beat..phrase.end_beat + 1])))
 }
 
 // Returns the strength of the strongest drip on each beat, or 0 if it has none.
@@ -60,20 +72,28 @@ fn accents(strengths: [F64]) -> List<F64> {
   })
 }
 
-fn fit(meter: Meter, accents: [F64]) -> Fit {
-  matches = List.filled_by(meter.beats, downbeat => {
-    correlation(accents, List.filled_by(accents.size, beat => stress(meter, beat - downbeat)))
-  })
-
-  downbeat = matches.find_min_by(each => -each) else panic("a bar has beats")
-  percent = (max(matches[downbeat], 0.0).powi(2) * 100.0).round()
-  Fit { meter, downbeat, score: percent.to_int(0, 100) else panic("a correlation is at most 1") }
+// `heard` has the accents of each phrase.
+fn fit(meter: Meter, heard: [List<F64>]) -> Fit {
+  expected = heard.flat_map(phrase => stresses(meter, best_downbeat(meter, phrase), phrase.size))
+  likeness = correlation(heard.flat_map(phrase => phrase), expected)
+  score = (max(likeness, 0.0).powi(2) * 100.0).round().to_int(0, 100)
+    else panic("a correlation is at most 1")
+  Fit { meter, score, downbeat: best_downbeat(meter, heard[0]) }
 }
 
-// How strong a beat should be, counting from a downbeat. Four has a lesser stress halfway through.
-fn stress(meter: Meter, beat: Int) -> F64 {
-  count = beat.floor_mod(meter.beats)
-  if count == 0 { 1.0 } else if meter == :four and count == 2 { 0.3 } else { 0.0 }
+fn best_downbeat(meter: Meter, accents: [F64]) -> Int {
+  List
+      .filled_by(meter.beats, downbeat => stresses(meter, downbeat, accents.size))
+      .find_min_by(expected => -correlation(accents, expected))
+    else panic("a bar has beats")
+}
+
+// How strong each beat should be. Four has a lesser stress halfway through the bar.
+fn stresses(meter: Meter, downbeat: Int, beat_count: Int) -> List<F64> {
+  List.filled_by(beat_count, beat => {
+    count = (beat - downbeat).floor_mod(meter.beats)
+    if count == 0 { 1.0 } else if meter == :four and count == 2 { 0.3 } else { 0.0 }
+  })
 }
 
 fn correlation(xs: [F64], ys: [F64]) -> F64 {

@@ -1,0 +1,42 @@
+// Splits the beats where the tap pauses. Nobody can know how many beats a pause held, so each
+// phrase finds its own downbeat, and the pause is then made to fit.
+import ./drips { Drip }
+import ./tracker { pause_beats }
+
+// The beats from `first_beat` up to `end_beat`.
+pub data Phrase { first_beat: Int, end_beat: Int }
+
+pub fn split(drips: [Drip], beats: [Int]) -> List<Phrase> {
+  var phrases = List<Phrase>(), first_beat = 0, previous = 0
+  for drip in drips {
+    beat = beats.partition_point(time => time <= drip.time) - 1
+    if beat - previous >= pause_beats {
+      phrases.push(Phrase { first_beat, end_beat: previous + 1 })
+      first_beat = beat
+    }
+
+    previous = beat
+  }
+
+  phrases + [Phrase { first_beat, end_beat: beats.size - 1 }]
+}
+
+// Gives each pause a beat less, or one or two more, so that every phrase's downbeats fall in line
+// with the first's. `downbeats` counts from the start of each phrase.
+pub fn join(phrases: [Phrase], downbeats: [Int], beats: [Int], per_bar: Int) -> List<Int> {
+  var joined = List<Int>()
+  for i, phrase in phrases {
+    if i > 0 {
+      pause_start = phrases[i - 1].end_beat
+      counted = phrase.first_beat - pause_start
+      unadjusted = joined.size - 1 + counted + downbeats[i]
+      count = counted + (downbeats[0] - unadjusted + 1).floor_mod(per_bar) - 1
+      (from, to) = (beats[pause_start], beats[phrase.first_beat])
+      for beat in 1..count { joined.push(from + (to - from) * beat / count) }
+    }
+
+    joined.extend(beats[phrase.first_beat..phrase.end_beat + 1])
+  }
+
+  joined
+}

@@ -1,0 +1,21 @@
+import ./analysis
+import ./taps { Tap, at }
+
+test "a pause is stretched or squeezed, and the phrases' own beats don't move" {
+  beats = List.filled_by(11, beat => beat * 60_000_000)
+  found = split([0.0, 60.0, 480.0, 540.0].map(time => at(time)), beats)
+  expect found == [Phrase { first_beat: 0, end_beat: 2 }, Phrase { first_beat: 8, end_beat: 10 }]
+  expect join(found, [0, 1], beats, 3) == beats
+  expect join(found, [0, 2], beats, 3).map(time => time / 1_000_000)
+    == [0, 60, 120, 192, 264, 336, 408, 480, 540, 600]
+}
+
+test "the strong drips stay on the downbeat after a pause of any length" {
+  phrase = Tap { beat_count: 18, last_period: 0.5 }.record(1).drips
+  delay = each(12_300_000, 12_800_000, 13_300_000, 600_000_000)
+  found = analysis.analyze(phrase + phrase.map(drip => Drip { ..drip, time: drip.time + delay }))
+  expect found.verdict.best.meter == :three and found.verdict.best.score > 90
+  for i, spot in found.chart.spots {
+    expect spot.part == 0 and found.chart.count_of(spot.beat) == i % 3
+  }
+}
