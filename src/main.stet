@@ -3,23 +3,58 @@ import io
 import ./analysis
 import ./drips
 import ./meter { Meter }
+import ./music
 import ./pulse
 import ./report
+import ./sound
 
 // Finds the pulse and meter in a list of drips, and plays along with them.
 data Options {
   file: cli.FileOrDash,  // a time in seconds and a strength on each line, or - for standard input
+  wav: cli.File?,        // where to save the sound, in place of waltz.wav
   meter: BeatsPerBar?,   // use this many beats in a bar, whichever scores best
 }
 
 type BeatsPerBar = Int where 2 <= it <= 4
 
-Options is cli.Cli { file as "DRIPS", meter as "--meter BEATS" }
+Options is cli.Cli {
+  file as "DRIPS", wav as "--wav FILE", meter as "--meter BEATS"
+}
+
+// `identity` is none if the text came through a pipe.
+data Input { text: Text, identity: io.Stat? }
+
+type Clash = output_is_input
+
+fn read_input(path: Path?) -> Input {
+  if path is some(named) {
+    return Input { text: io.read(named).utf8_lossy(), identity: io.stat(named) }
+  }
+
+  file = io.open_stdin() else return Input { text: io.read_stdin().utf8_lossy(), identity: none }
+  Input { text: file.read_all().utf8_lossy(), identity: file.stat() }
+}
+
+// The list of drips may be the only record of them.
+fn check_not_input(output: Path, input: Input) {
+  if input.identity is some(read)
+      and io.stat(output) is some(target)
+      and read.is_same_file(target) {
+    fail Clash.output_is_input
+  }
+}
 
 fn run(options: Options) {
-  text = io.reader_or_stdin(options.file.path()).read_all().utf8_lossy()
+  claim before io.save_with(path, _, _) { check_not_input(output: path) returned _ }
+
+  input = read_input(options.file.path())
+  wav: Path = options.wav?.path() else "waltz.wav"
+  check_not_input(wav, input)
+
   wanted = Meter.all.first_where(each => each.beats == options.meter)
-  found = analysis.analyze(drips.parse(text), wanted)
+  found = analysis.analyze(drips.parse(input.text), wanted)
+  notes = music.drip_notes(found.chart) + music.accompaniment(found.chart)
+  io.save_with(wav, fill: add => sound.write_wav(notes, add))
   io.with_stdout(add => add(report.text(found)))
 }
 
@@ -29,6 +64,7 @@ fn main() -> u8 {
     return match e {
       drips.BadLine(line) => io.report(1, "waltz: line {line.number}: {line.mistake.message}")
       pulse.NoPulse(_) => io.report(1, "waltz: too few separate drips to find a pulse")
+      Clash(:output_is_input) => io.report(2, "waltz: an output would overwrite the list of drips")
       io.Error(error) => io.report(2, "waltz: {error}")
     }
   }

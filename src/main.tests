@@ -1,5 +1,5 @@
 // These tests run the real main on a simulated machine.
-import server/scenarios { CommandResult, run_command }
+import server/scenarios { CommandResult, read_file, read_file_bytes, run_command }
 
 const waltz = "0 9\n0.5 4\n1 4\n1.5 9\n2 4\n2.25 2\n2.5 4\n3 9\n3.5 4\n3.69 1\n4 4\n4.5 9\n"
 
@@ -45,5 +45,31 @@ test "says what's wrong with the input" with scenarios {
     expect run_command("-", input: "1 1\n") == refusal(1, "too few separate drips to find a pulse")
     expect run_command("-", input: "1 1\n2 loud\n")
       == refusal(1, "line 2: the strength must be a number, 0 or more")
+  })
+}
+
+test "every drip is heard at its time in the saved sound" with scenarios {
+  with_tool(() => {
+    expect run_command("tap.txt").exit_code == 0
+    wav = read_file_bytes("waltz.wav") else panic("no sound was saved")
+
+    // Nothing but a drip's click makes the signal bend this sharply.
+    var clicks = List<Int>(), before = (0, 0)
+    for at in 0..(wav.size - 44) / 2 {
+      sample = Int(i16.wrap(wav.le16(44 + 2 * at) else panic("the samples are whole")))
+      bend = sample - 2 * before.1 + before.0
+      if bend.abs() > 1000 and at > (clicks.last() else -3000) + 2000 { clicks.push(at) }
+      before = (before.1, sample)
+    }
+
+    expect clicks == drips.parse(waltz).map(drip => drip.time * 441 / 10_000)
+  })
+}
+
+test "the list of drips is never overwritten" with scenarios {
+  with_tool(() => {
+    expect run_command("tap.txt --wav ./tap.txt")
+      == refusal(2, "an output would overwrite the list of drips")
+    expect read_file("tap.txt") == waltz
   })
 }

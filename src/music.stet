@@ -10,7 +10,7 @@ pub data Note { start: Int, length: Int, voice: Voice, pitch: Int, loudness: F64
 
 pub const longest_note = 3 * second
 
-const drip_length = second / 2
+pub const drip_length = second / 2
 
 // The upper notes are voiced so that they move little from one chord to the next.
 pub table Chord | title: Str | root: Int | fifth: Int | upper: [Int; 3] {
