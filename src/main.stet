@@ -4,6 +4,7 @@ import ./analysis
 import ./drips
 import ./meter { Meter }
 import ./music
+import ./picture
 import ./pulse
 import ./report
 import ./sound
@@ -12,19 +13,23 @@ import ./sound
 data Options {
   file: cli.FileOrDash,  // a time in seconds and a strength on each line, or - for standard input
   wav: cli.File?,        // where to save the sound, in place of waltz.wav
+  svg: cli.File?,        // where to save the chart, in place of waltz.svg
   meter: BeatsPerBar?,   // use this many beats in a bar, whichever scores best
 }
 
 type BeatsPerBar = Int where 2 <= it <= 4
 
 Options is cli.Cli {
-  file as "DRIPS", wav as "--wav FILE", meter as "--meter BEATS"
+  file as "DRIPS", wav as "--wav FILE", svg as "--svg FILE", meter as "--meter BEATS"
 }
 
 // `identity` is none if the text came through a pipe.
 data Input { text: Text, identity: io.Stat? }
 
-type Clash = output_is_input
+table Clash       | message: LogLine {
+  output_is_input | "an output would overwrite the list of drips"
+  same_outputs    | "the sound and the chart need different files"
+}
 
 fn read_input(path: Path?) -> Input {
   if path is some(named) {
@@ -46,15 +51,22 @@ fn check_not_input(output: Path, input: Input) {
 
 fn run(options: Options) {
   claim before io.save_with(path, _, _) { check_not_input(output: path) returned _ }
+  claim never uses files except [files.read, io.save_with]
 
   input = read_input(options.file.path())
   wav: Path = options.wav?.path() else "waltz.wav"
+  svg: Path = options.svg?.path() else "waltz.svg"
   check_not_input(wav, input)
+  check_not_input(svg, input)
 
   wanted = Meter.all.first_where(each => each.beats == options.meter)
   found = analysis.analyze(drips.parse(input.text), wanted)
   notes = music.drip_notes(found.chart) + music.accompaniment(found.chart)
   io.save_with(wav, fill: add => sound.write_wav(notes, add))
+
+  // Two names can only be compared once there's a file.
+  if io.is_same_file(wav, svg) { fail Clash.same_outputs }
+  io.save_with(svg, fill: add => add(picture.svg(found)))
   io.with_stdout(add => add(report.text(found)))
 }
 
@@ -64,7 +76,7 @@ fn main() -> u8 {
     return match e {
       drips.BadLine(line) => io.report(1, "waltz: line {line.number}: {line.mistake.message}")
       pulse.NoPulse(_) => io.report(1, "waltz: too few separate drips to find a pulse")
-      Clash(:output_is_input) => io.report(2, "waltz: an output would overwrite the list of drips")
+      Clash(clash) => io.report(2, "waltz: {clash.message}")
       io.Error(error) => io.report(2, "waltz: {error}")
     }
   }

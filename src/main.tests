@@ -68,8 +68,18 @@ test "every drip is heard at its time in the saved sound" with scenarios {
 
 test "the list of drips is never overwritten" with scenarios {
   with_tool(() => {
-    expect run_command("tap.txt --wav ./tap.txt")
+    expect run_command("tap.txt {each("--wav", "--svg")} ./tap.txt")
       == refusal(2, "an output would overwrite the list of drips")
     expect read_file("tap.txt") == waltz
+  })
+}
+
+test "the sound and the chart go where they're sent, but not to one file" with scenarios {
+  with_tool(() => {
+    expect run_command("tap.txt --wav a --svg b").exit_code == 0
+    expect read_file_bytes("a")?.starts_with("RIFF") == true
+    expect read_file("b")?.starts_with("<svg") == true
+    expect run_command("tap.txt --wav c --svg ./c")
+      == refusal(2, "the sound and the chart need different files")
   })
 }

@@ -71,6 +71,15 @@ pub fn stroke_at(chart: Chart, index: Int, beat: Int) -> Stroke {
   if chart.bar_number(index) < entry { :rest } else { stroke }
 }
 
+pub fn is_accompanied(chart: Chart, index: Int) -> Bool {
+  bar = chart.bars[index]
+  for beat in bar.first_beat..bar.end_beat {
+    if stroke_at(chart, index, beat) != :rest { return true }
+  }
+
+  false
+}
+
 // Returns a note for each drip, in the drips' order.
 pub fn drip_notes(chart: Chart) -> List<Note> {
   claim result.size == chart.drips.size and every i, drip in chart.drips {

@@ -1,0 +1,171 @@
+// Draws the rhythm chart as an SVG: the findings, and then the bars, twelve beats to a row.
+import markup
+import ./analysis { Analysis }
+import ./chart { Chart }
+import ./drips { in_seconds }
+import ./grid { Spot }
+import ./music
+import ./report
+
+const margin = 48
+const beats_per_row = 12
+const beat_width = 88
+const width = 2 * margin + beats_per_row * beat_width
+const header_height = 310
+const row_height = 148
+
+// These are measured down from the top of a row.
+const stray_line = 44
+const drip_line = 74
+const band_line = 108
+
+const style: Html = embed "picture.html"
+
+pub fn svg(analysis: Analysis) -> Text {
+  chart = analysis.chart
+  height = header_height + chart.bars.size.ceil_div(bars_per_row(chart)) * row_height + 10
+  bars = List.filled_by(chart.bars.size, index => draw_bar(chart, index))
+  page: Html = """
+    <svg xmlns="http://www.w3.org/2000/svg" width="{width}" height="{height}" viewBox="0 0 {width} {height}">
+    {style}
+    <rect width="{width}" height="{height}" class="paper"/>
+    <g transform="translate({margin} 0)">
+    <text y="56" class="headline">{report.meter_sentence(analysis)}</text>
+    <text y="84" class="summary">{report.tempo_sentence(chart)} {report.drips_sentence(chart)}</text>
+    <g transform="translate(0 124)">{draw_tempo(chart)}</g>
+    <g transform="translate(760 124)">{draw_meters(analysis)}</g>
+    <g transform="translate(0 280)">{draw_legend()}</g>
+    {bars}</g>
+    </svg>
+    """
+
+  page.xml() + "\n"
+}
+
+fn bars_per_row(chart: Chart) -> Int { beats_per_row / chart.meter.beats }
+
+fn draw_tempo(chart: Chart) -> Html {
+  tempos = chart.bars.map(bar => chart.bpm(bar))
+  (some(slowest), some(fastest)) = (tempos.min(), tempos.max()) else panic("a chart has bars")
+
+  // The axis is padded, so that a steady tap looks steady.
+  (low, high) = ((slowest * 0.9).floor(), (fastest * 1.1).ceil())
+  points = List.filled_by(tempos.size, index => {
+    x = 36.0 + 660.0 * (F64(index) + 0.5) / F64(tempos.size)
+    y = 112.0 - 100.0 * (tempos[index] - low) / (high - low)
+    "{x.to_fixed(1)},{y.to_fixed(1)}"
+  })
+
+  """
+    <text class="label">Beats a minute, bar by bar</text>
+    <rect x="36" y="12" width="660" height="100" class="panel"/>
+    <text x="28" y="22" class="small end">{high}</text><text x="28" y="112" class="small end">{low}</text>
+    <polyline points="{points.join(" ")}" class="curve"/>
+    """
+}
+
+fn draw_meters(analysis: Analysis) -> Html {
+  var rows = List<Html>()
+  for index, fit in analysis.fits.sorted_by(each => each.meter.beats) {
+    is_reported = fit == analysis.verdict.best or analysis.verdict.rivals.has(fit)
+    rows.push("""
+      <g transform="translate(0 {16 + 35 * index})"><text y="16">{fit.meter.title}</text>
+      <rect x="56" width="200" height="22" class="panel"/>
+      <rect x="56" width="{2 * fit.score}" height="22" class="{if is_reported { "water" } else { "muted" }}"/>
+      <text x="266" y="16">{fit.score}</text></g>
+      """)
+  }
+
+  "<text class='label'>How well each meter fits, out of 100</text>{rows}"
+}
+
+fn draw_legend() -> Html {
+  """
+    <g transform="translate(8 -2) scale(0.7)" class="water">{drop_shape()}</g>
+    <text x="22" class="small">a drip on a subdivision (larger is stronger)</text>
+    <g transform="translate(300 -2) scale(0.7)" class="stray">{drop_shape()}</g>
+    <text x="314" class="small">a stray, where it fell</text>
+    <g transform="translate(470 -4)">{draw_stroke(:root)}</g><text x="484" class="small">bass</text>
+    <g transform="translate(550 -4)">{draw_stroke(:chord)}</g><text x="564" class="small">chord</text>
+    """
+}
+
+fn drop_shape() -> Html {
+  "<path d='M0-17C3-10 9-6 9 0A9 9 0 0 1-9 0C-9-6-3-10 0-17Z'/>"
+}
+
+fn draw_bar(chart: Chart, index: Int) -> Html {
+  bar = chart.bars[index]
+  bar_width = chart.meter.beats * beat_width
+  (row, column) = (index / bars_per_row(chart), index % bars_per_row(chart))
+  var parts = List<Html>()
+  for beat in bar.first_beat..bar.end_beat { parts.push(draw_beat(chart, index, beat)) }
+  for pile in bar.drips.chunks_by(drip => place_of(chart, drip)) {
+    for level, drip in pile {
+      parts.push(draw_drip(chart, drip, F64(level) / F64(max(pile.size - 1, 1))))
+    }
+  }
+
+  is_played = music.is_accompanied(chart, index)
+  chord = if is_played { music.chord_of(chart, index).title } else { "" }
+  name: Text = if chart.bar_number(index) == 0 { "pickup" } else { "{chart.bar_number(index)}" }
+  start = in_seconds(chart.beats[bar.first_beat]).to_fixed(2)
+  """
+    <g class="bar" transform="translate({column * bar_width} {header_height + row * row_height})">
+    <rect width="{bar_width - 4}" height="{row_height - 14}" rx="6" class="panel"/>
+    <text x="10" y="19" class="small"><tspan class="number">{name}</tspan> · {start} s · {chart.bpm(bar).to_fixed(0)} bpm</text>
+    <text x="{bar_width - 14}" y="19" class="chord end">{chord}</text>
+    {parts}</g>
+
+    """
+}
+
+// Returns how far across its bar a moment is, given the fraction of its beat that has passed.
+fn across(chart: Chart, beat: Int, fraction: F64) -> Text {
+  // The beats are a little narrower than their share, to leave room for a drop on the first.
+  (18.0 + (F64(chart.count_of(beat)) + fraction) * F64(beat_width - 12)).to_fixed(1)
+}
+
+fn draw_beat(chart: Chart, index: Int, beat: Int) -> Html {
+  (start, end) = (across(chart, beat, 0.0), across(chart, beat, 1.0))
+  var lines = "M{start} {drip_line}H{end}M{start} {drip_line - 16}v32"
+  for part in 1..chart.division.parts {
+    lines.add("M{across(chart, beat, F64(part) / F64(chart.division.parts))} {drip_line - 5}v10")
+  }
+
+  stroke = draw_stroke(music.stroke_at(chart, index, beat))
+  "<path d='{lines}' class='grid'/><g transform='translate({start} {band_line})'>{stroke}</g>"
+}
+
+fn draw_stroke(stroke: music.Stroke) -> Html {
+  bass: Html = "<rect x='-7' y='-4' width='14' height='8' rx='4' class='bass'/>"
+  chord: Html = "<path d='M-7-4h14M-7 0h14M-7 4h14' class='strum'/>"
+  match stroke {
+    :rest => ""
+    :root | :fifth => bass
+    :chord => chord
+    :ending => "{chord}<g transform='translate(0 12)'>{bass}</g>"
+  }
+}
+
+// Drips with the same place would hide one another, so they're drawn as a pile.
+fn place_of(chart: Chart, index: Int) -> (Spot, Int?) {
+  spot = chart.spots[index]
+  (spot, if spot.part is none { chart.drips[index].time } else { none })
+}
+
+// `lift` runs from 0 at the bottom of a pile to 1 at its top.
+fn draw_drip(chart: Chart, index: Int, lift: F64) -> Html {
+  (drip, spot) = (chart.drips[index], chart.spots[index])
+  (start, end) = (chart.beats[spot.beat], chart.beats[spot.beat + 1])
+  (kind, fraction, y) = match spot.part {
+    some(part) => ("water", F64(part) / F64(chart.division.parts), F64(drip_line) - 28.0 * lift)
+    none => ("stray", F64(drip.time - start) / F64(end - start), F64(stray_line) - 8.0 * lift)
+  }
+
+  size = (0.35 + 0.85 * drip.strength).to_fixed(2)
+  """
+    <g class="{kind}" transform="translate({across(chart, spot.beat, fraction)} {y.round()}) scale({size})"><title>drip {index + 1} at {in_seconds(drip.time).to_fixed(3)} s</title>{drop_shape()}</g>
+
+    """
+}
