@@ -86,17 +86,24 @@ fn distinct(tempos: [Tempo]) -> List<Tempo> {
 // A beat that has a drip on it starts exactly with that drip, so that the two never sound apart.
 fn lay_beats(landings: [Landing], first_time: Int, last_time: Int) -> Beats {
   var beat = 0
-  while time_of_tick(landings, beat * ticks_per_beat) > first_time { beat -= 1 }
-  var beats = List<Int>()
-  loop {
-    beats.push(time_of_tick(landings, beat * ticks_per_beat))
-    if grid.covers(beats, last_time) { return beats }
+  while time_of_beat(landings, beat) > first_time { beat -= 1 }
+  (start, next) = (time_of_beat(landings, beat), time_of_beat(landings, beat + 1))
+
+  // A first drip that's only just ahead of a beat starts it, and doesn't need an empty one before.
+  is_just_ahead = (next - first_time) * 12 <= next - start
+  if is_just_ahead { beat += 1 }
+  var beats: List<Int> = [if is_just_ahead { first_time } else { start }]
+  while not grid.covers(beats, last_time) {
     beat += 1
+    beats.push(time_of_beat(landings, beat))
   }
+
+  beats
 }
 
 // Interpolates between the landings on each side, or beyond the ends, carries on from the last two.
-fn time_of_tick(landings: [Landing], tick: Int) -> Int {
+fn time_of_beat(landings: [Landing], beat: Int) -> Int {
+  tick = beat * ticks_per_beat
   after = landings.partition_point(landing => landing.tick <= tick).clamp(1, landings.size - 1)
   (earlier, later) = (landings[after - 1], landings[after])
   earlier.time + (later.time - earlier.time) * (tick - earlier.tick) / (later.tick - earlier.tick)

@@ -62,8 +62,8 @@ fn chart_lines(chart: Chart) -> List<Text> {
 }
 
 fn row(bar: Str, start: Str, bpm: Str, cells: [Text], strays: Str) -> Text {
-  grid = cells.map(cell => cell.pad_end(1)).join(" ")
-  "{bar.pad_start(4)} {start.pad_start(8)} {bpm.pad_start(4)} | {grid} | {strays}".trim_end()
+  grid = cells.map(cell => cell.pad_end(2)).join("")
+  "{bar.pad_start(4)} {start.pad_start(8)} {bpm.pad_start(4)} | {grid}| {strays}".trim_end()
 }
 
 fn counts(chart: Chart) -> List<Text> {

@@ -20,3 +20,8 @@ expect sentence_for([1.0, 0.4, 0.75, 0.4])
 
 expect sentence_for([1.0, 0.4, 0.75, 0.4], :three)
   == "The beats group in fours, but twos score nearly alike. They're charted in threes, as you asked."
+
+test "two drips on one beat don't push the columns along" {
+  heard = [0.0, 0.01, 0.5, 1.0, 1.5].map(time => at(time))
+  expect chart_lines(analysis.analyze(heard).chart)[1].ends_with("| oo. o . o . |")
+}
