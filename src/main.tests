@@ -7,7 +7,7 @@ const waltz_report = """
   12 drips: 11 on beats or their halves, and 1 stray.
   The pulse starts at 120 bpm and ends at 120.
   The beats group in threes.
-  Tempos weighed: 120 bpm (4.2), 60 bpm (2.0), 240 bpm (1.4)
+  Tempos weighed: 120 bpm (4.2), 80 bpm (2.5), 60 bpm (2.0)
   Meters weighed: threes (100), fours (1), twos (0)
 
    bar    start  bpm | 1 & 2 & 3 & | strays

@@ -31,7 +31,7 @@ pub fn svg(analysis: Analysis) -> Text {
     <rect width="{width}" height="{height}" class="paper"/>
     <g transform="translate({margin} 0)">
     <text y="56" class="headline">{report.meter_sentence(analysis)}</text>
-    <text y="84" class="summary">{report.tempo_sentence(chart)} {report.drips_sentence(chart)}</text>
+    <text y="84" class="summary">{report.tempo_sentence(analysis)} {report.drips_sentence(chart)}</text>
     <g transform="translate(0 124)">{draw_tempo(chart)}</g>
     <g transform="translate(760 124)">{draw_meters(analysis)}</g>
     <g transform="translate(0 280)">{draw_legend()}</g>

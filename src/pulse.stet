@@ -8,11 +8,14 @@ import ./tracker { Landing, Onset, ticks_per_beat }
 // be before 0, if the drips begin partway through a beat.
 pub type Beats = List<Int> where it.size >= 2 and every i in 1..it.size { it[i - 1] < it[i] }
 
-// A tempo that was weighed. `bpm` is its median, and scores only mean something beside each other.
+// A tempo that was weighed. `bpm` is its median, and a clear pulse scores from 2 to 4.
 pub data Tempo { bpm: F64, score: F64 }
 
 // The tempos come best first, and the beats belong to the best.
 pub data Pulse { tempos: List<Tempo>, beats: Beats }
+
+// Drips that fall at random score about 0, even at their best tempo.
+pub fn Tempo.is_faint(self) -> Bool { @score < 1.0 }
 
 pub data NoPulse {}
 
@@ -63,7 +66,10 @@ fn accent_fit(drips: [Drip], beats: [Int]) -> F64 {
   on_beats = meter.strengths(drips, beats).map(strength => strength * strength).sum()
   in_all = drips.map(drip => drip.strength * drip.strength).sum()
   grouping = F64(meter.judge(meter.weigh(drips, beats)).best.score) / 100.0
-  if in_all > 0.0 { on_beats / in_all * (1.0 + 1.2 * grouping) } else { 0.0 }
+
+  // A handful of drips can be made to group in some meter or other.
+  trust = min(F64(drips.size) / 8.0, 1.0)
+  if in_all > 0.0 { on_beats / in_all * (1.0 + 1.2 * grouping * trust) } else { 0.0 }
 }
 
 // People hear a beat most readily near 100 a minute, and hear faster drips as subdivisions. Slow

@@ -22,8 +22,10 @@ test "follows taps that slow down, speed up, crawl or have no accents" {
     Tap {},
     Tap { first_period: 0.3, last_period: 0.45 },
     Tap { first_period: 0.4, last_period: 1.6 },
+    Tap { first_period: 0.4, last_period: 2.4, beat_count: 18 },
     Tap { first_period: 0.9, last_period: 0.5 },
     Tap { first_period: 8.0, last_period: 12.0 },
+    Tap { first_period: 45.0, last_period: 60.0 },
     Tap { accents: [1.0] },
     Tap { accents: [1.0, 0.4] },
   )

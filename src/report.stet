@@ -9,7 +9,7 @@ pub fn text(analysis: Analysis) -> Text {
   meters = analysis.fits.sorted_by(fit => -fit.score).map(fit => "{fit.meter.title} ({fit.score})")
   lines: List<Text> = [
     drips_sentence(analysis.chart),
-    tempo_sentence(analysis.chart),
+    tempo_sentence(analysis),
     meter_sentence(analysis),
     "Tempos weighed: {tempos.join(", ")}",
     "Meters weighed: {meters.join(", ")}",
@@ -25,12 +25,20 @@ pub fn drips_sentence(chart: Chart) -> Text {
   "{chart.drips.size} drips: {placed}, and {strays.with_noun("stray", "strays")}."
 }
 
-pub fn tempo_sentence(chart: Chart) -> Text {
+pub fn tempo_sentence(analysis: Analysis) -> Text {
+  chart = analysis.chart
+
   // A short bar has too few beats to even out their jitter.
   full_bars = chart.bars.filter(bar => bar.beat_count() == chart.meter.beats)
   bars = if full_bars.is_empty() { chart.bars[..] } else { full_bars[..] }
   (first, last) = (chart.bpm(bars[0]), chart.bpm(bars[bars.size - 1]))
-  "The pulse starts at {first.to_fixed(0)} bpm and ends at {last.to_fixed(0)}."
+  pulse = if analysis.tempos[0].is_faint() {
+    "There's no clear pulse. The best guess"
+  } else {
+    "The pulse"
+  }
+
+  "{pulse} starts at {first.to_fixed(0)} bpm and ends at {last.to_fixed(0)}."
 }
 
 pub fn meter_sentence(analysis: Analysis) -> Text {

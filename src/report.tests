@@ -1,3 +1,4 @@
+import random
 import ./meter { Meter }
 import ./taps { any_drips, at }
 
@@ -25,3 +26,16 @@ test "two drips on one beat don't push the columns along" {
   heard = [0.0, 0.01, 0.5, 1.0, 1.5].map(time => at(time))
   expect chart_lines(analysis.analyze(heard).chart)[1].ends_with("| oo. o . o . |")
 }
+
+test "drips that fall at random aren't passed off as a pulse" {
+  var rng = random.new(each(1, 2, 3)), time = 0.0
+  heard = List.filled_by(60, _ => {
+    time -= 0.5 * (1.0 - rng.float()).ln()
+    at(time, rng.float())
+  })
+
+  expect tempo_sentence(analysis.analyze(heard)).starts_with("There's no clear pulse.")
+}
+
+expect tempo_sentence(analysis.analyze([at(0.0), at(1.0)]))
+  == "The pulse starts at 60 bpm and ends at 60."

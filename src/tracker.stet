@@ -9,9 +9,10 @@ import ./drips { Drip, in_seconds }
 // Twelve ticks can express halves, thirds and quarters of a beat.
 pub const ticks_per_beat = 12
 
-// A beat lasts from 0.15 to 30 seconds. Faster drips are subdivisions, and slower ones have rests.
+// A beat lasts from 0.15 s to 10 minutes. Faster drips are subdivisions, and slower ones have
+// rests.
 pub const shortest_period = 0.15
-pub const longest_period = 30.0
+pub const longest_period = 600.0
 
 // After this many beats without a drip, there's no telling where the beat has got to.
 pub const pause_beats = 6
@@ -20,6 +21,9 @@ pub const pause_beats = 6
 const jitter = 0.035  // how far a drip falls from its place
 const drift = 0.018   // how much a beat's length changes from one beat to the next
 const lurch = 0.15    // how much it changes when someone touches the tap
+
+// How much of each change of tempo is expected to go on.
+const slowing_gain = 0.1
 
 const lurch_chance = 0.002
 const stray_share = 0.08
@@ -73,13 +77,22 @@ fn usual_gap(waits: [F64]) -> F64 {
 }
 
 // When the latest landing was due and how long a beat is, and how unsure we are of them.
-type Filter { time: F64, period: F64, time_variance: F64, covariance: F64, period_variance: F64 }
+// `slowing` is the fraction by which each beat has lately been longer than the one before.
+type Filter {
+  time: F64,
+  period: F64,
+  slowing: F64,
+  time_variance: F64,
+  covariance: F64,
+  period_variance: F64,
+}
 
 // A filter that has seen one drip, and only roughly knows the period.
 fn Filter.starting(time: F64, period: F64) -> Filter {
   Filter {
     time,
     period,
+    slowing: 0.0,
     time_variance: (jitter * period).powi(2),
     covariance: 0.0,
     period_variance: (0.07 * period).powi(2),
@@ -93,8 +106,9 @@ fn Filter.lurched(self) -> Filter {
 fn Filter.advanced(self, beats: F64) -> Filter {
   wander = (drift * @period).powi(2) * beats
   Filter {
-    time: @time + beats * @period,
-    period: @period,
+    time: @time + beats * @period * (@slowing * beats / 2.0).exp(),
+    period: @period * (@slowing * beats).exp(),
+    slowing: @slowing,
     time_variance: @time_variance
       + beats * (2.0 * @covariance + beats * (@period_variance + wander / 3.0)),
     covariance: @covariance + beats * (@period_variance + wander / 2.0),
@@ -116,6 +130,7 @@ fn Filter.corrected(self, time: F64) -> (Filter, F64)? {
   filter = Filter {
     time: @time + time_gain * error,
     period,
+    slowing: @slowing + slowing_gain * (period / @period).ln(),
     time_variance: @time_variance * (1.0 - time_gain),
     covariance: @covariance * (1.0 - time_gain),
     period_variance: @period_variance - period_gain * @covariance,
