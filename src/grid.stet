@@ -77,7 +77,7 @@ pub fn locate(time: Int, beats: [Int], division: Division) -> Spot {
 }
 
 // A fine grid would catch half of all strays by luck. So this chooses the one that catches the most
-// drips beyond what luck would, and keeps to halves unless another is clearly better.
+// drips beyond what luck would, and keeps to halves unless another clearly beats both it and luck.
 pub fn choose_division(drips: [Drip], beats: [Int]) -> Division {
   off_beat = drips.filter(drip => locate(drip.time, beats, :halves).part != 0)
   count = F64(off_beat.size)
@@ -86,7 +86,7 @@ pub fn choose_division(drips: [Drip], beats: [Int]) -> Division {
 
     // The drips that are off the beat fall in five sixths of it.
     share = F64(2 * (division.parts - 1)) / F64(division.precision) * 6.0 / 5.0
-    doubt = if division == :halves { 0.0 } else { count.sqrt() }
-    count * share + doubt - F64(caught)
+    beyond_luck = F64(caught) - count * share
+    if division == :halves { -max(beyond_luck, 0.0) } else { count.sqrt() - beyond_luck }
   }) else panic("there are divisions")
 }

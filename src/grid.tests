@@ -26,3 +26,9 @@ expect division_for([0.5, 0.33, 0.67]) == :sixths
 test "scattered strays don't earn a finer grid" {
   expect division_for([0.12, 0.2, 0.3, 0.39, 0.47, 0.6, 0.72, 0.86]) == :halves
 }
+
+test "a finer grid has to beat luck, even if no drip is on a half" {
+  offsets = [0.14, 0.22, 0.39, 0.65, 0.82, 0.9]
+  drips = List.filled_by(90, beat => at(F64(beat) + offsets[beat % 6]))
+  expect choose_division(drips, List.filled_by(91, beat => beat * 1_000_000)) == :halves
+}

@@ -22,7 +22,7 @@ pub fn text(analysis: Analysis) -> Text {
 pub fn drips_sentence(chart: Chart) -> Text {
   strays = chart.stray_count()
   placed = "{chart.drips.size - strays} on beats or their {chart.division.title}"
-  "{chart.drips.size} drips: {placed}, and {strays.with_noun("stray", "strays")}."
+  "{chart.drips.size} drips: {placed}, and {strays} stray."
 }
 
 pub fn tempo_sentence(analysis: Analysis) -> Text {
