@@ -1,0 +1,37 @@
+#!/bin/sh
+# Runs the built program on half an hour of drips, and checks all three of its outputs.
+set -eu
+
+# A waltz that slows from 150 to 60 bpm, with a stray in every tenth bar. The strays are
+# scattered, or they'd be a subdivision.
+awk 'BEGIN {
+  split("0.14 0.22 0.39 0.65 0.82 0.9", offsets)
+  for (beat = 0; beat < 2700; beat++) {
+    period = 0.4 + 0.6 * beat / 2700
+    printf "%.3f %s\n", time + period * 0.02 * (1 + sin(beat * 7.3)), beat % 3 ? 0.4 : 0.9
+    if (beat % 30 == 1) printf "%.3f 0.2\n", time + period * offsets[1 + strays++ % 6]
+    time += period
+  }
+}' > drips.txt
+drips=$(wc -l < drips.txt)
+
+"$PROGRAM" drips.txt > report.txt
+grep -qx 'The beats group in threes.' report.txt
+[ "$(grep -c '| O \. o \. o \. |' report.txt)" -eq 900 ]
+[ "$(sed 1,7d report.txt | tr -cd Oox | wc -c)" -eq "$drips" ]
+[ "$(grep -c '<title>drip ' waltz.svg)" -eq "$drips" ]
+
+data_bytes=$(od -An -j40 -N4 -tu4 waltz.wav)
+[ "$(wc -c < waltz.wav)" -eq $((data_bytes + 44)) ]
+[ $((data_bytes / 88200)) -eq 1889 ]
+
+# The list is safe when it's redirected to standard input, or behind a link.
+cp drips.txt original.txt
+ln -s drips.txt link.txt
+for command in '- --svg drips.txt' 'link.txt --wav drips.txt' 'drips.txt --wav link.txt'; do
+  code=0
+  "$PROGRAM" $command < drips.txt 2> error.txt || code=$?
+  [ "$code" -eq 2 ]
+  grep -q 'would overwrite' error.txt
+  cmp drips.txt original.txt
+done
