@@ -61,11 +61,12 @@ table pattern(meter: Meter, count: Int) -> Stroke {
 // have a bar to themselves, and then a bar with just the bass. It waits while the tap is silent.
 pub fn stroke_at(chart: Chart, index: Int, beat: Int) -> Stroke {
   bar = chart.bars[index]
-  if bar.drips.is_empty() or chart.beats[beat] < 0 { return :rest }
+  if chart.beats[beat] < 0 { return :rest }
   if index == chart.bars.size - 1 {
     return if beat == bar.first_beat or chart.beats[beat - 1] < 0 { :ending } else { :rest }
   }
 
+  if bar.drips.is_empty() { return :rest }
   stroke = pattern(chart.meter, chart.count_of(beat))
   entry = if chart.bars.size < 8 { 1 } else if stroke == :chord { 3 } else { 2 }
   if chart.bar_number(index) < entry { :rest } else { stroke }

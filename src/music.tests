@@ -34,3 +34,10 @@ test "the band waits while the tap is silent" {
   expect notes.any(note => note.start == 60 * second)
   expect not notes.any(note => 3 * second < note.start < 60 * second)
 }
+
+test "the last chord is played even if the last drip falls just short of its bar" {
+  heard = List.filled_by(12, quarter => at(F64(quarter) / 4.0)) + [at(2.93)]
+  fit = meter.Fit { meter: :three, score: 100, downbeat: 0 }
+  charted = chart.lay_out(heard, List.filled_by(5, beat => beat * second), fit)
+  expect charted.bars[1].drips.is_empty() and strokes(charted, 1) == [:ending]
+}
