@@ -25,6 +25,11 @@ fn nearest_part(offset: Int, length: Int, division: Division) -> Size? {
     none => every part in 0..=division.parts { not is_on(offset, length, division, part) }
   }
 
+  // Whatever the table says, the chart never shifts a drip by more than a twelfth of a beat.
+  claim if result is some(part) {
+    (offset * division.parts - part * length).abs() * 12 <= length * division.parts
+  }
+
   for part in 0..=division.parts {
     distance = (offset * division.parts - part * length).abs()
     if distance * division.precision <= length * division.parts { return part }
