@@ -1,9 +1,12 @@
 # Notes
 
 ## Open questions
-- SPEC.md gives no input format. A line holds a time in seconds and a strength.
+- SPEC.md gives no input format. A line holds a time in seconds and a strength. Strengths in
+  decibels would be negative, and are refused.
 - SPEC.md doesn't say how close "nearly alike" is. Meters score from 0 to 100, and any that is
   within 8 points of the best is reported with it.
+- SPEC.md speaks of "a changing pulse and meter", but also gives every full bar the same number of
+  beats. So the pulse changes, and one meter holds for the whole piece.
 
 ## Rules that must always hold
 1. Every drip sounds at the time that I noted. Finding a beat never moves one.
@@ -13,3 +16,22 @@
 5. When two meters score nearly alike, I'm told of both.
 6. The bass and chords keep to the drips' beat as it drifts.
 7. My list of drips is never overwritten.
+
+## Other rules
+- A beat lasts from 0.15 seconds to 10 minutes. Of two tempos that fit alike, the one nearer 100 bpm
+  wins. A tempo is listed by its median.
+- A beat that a drip was matched to starts exactly with that drip. The first beat may start before 0.
+- If the best tempo scores under 1, the report says that there's no clear pulse, and goes on with it.
+- The meter comes from the strengths of the drips on the beats, and from beats that have none. A tie
+  goes to threes, then twos.
+- One grid serves the whole piece: halves, or else thirds, quarters or sixths if the drips clearly
+  use them. "Close" is 1/12 of a beat for halves and thirds, 1/16 for quarters and 1/24 for sixths.
+- Several drips can share a subdivision.
+- A pause of six beats or more is given a beat less, or up to two more, so that the accents after it
+  fall on downbeats.
+- The music is in D minor, and ends on a held chord. With eight bars or more, the bass enters in
+  bar 2 and the chords in bar 3. They rest in a pickup, and in a bar with no drips unless it's the last.
+- A drip rings on a note of its bar's chord, and a stronger one is lower and louder. A stray slides
+  in pitch. A drip of strength 0 is still heard.
+- The WAV is 16-bit mono at 44.1 kHz, and starts at time 0 however late the first drip is.
+- Outputs replace any earlier files. If both are given one name, the sound is saved and the run fails.
