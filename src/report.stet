@@ -56,22 +56,38 @@ pub fn meter_sentence(analysis: Analysis) -> Text {
   sentence + "."
 }
 
+const cell_width = 2
+
+// A drip is read against the count above it, so nothing may push the columns along.
 fn chart_lines(chart: Chart) -> List<Text> {
   average = chart.drips.map(drip => drip.strength).sum() / F64(chart.drips.size)
-  var lines: List<Text> = [row("bar", "start", "bpm", counts(chart), "strays")]
+  number_width = max("{chart.bars.size}".size, 4)
+  var lines: List<Text> = [
+    row("bar".pad_start(number_width), "start", "bpm", counts(chart), "strays"),
+  ]
   for index, bar in chart.bars {
     start = in_seconds(chart.beats[bar.first_beat]).to_fixed(2)
-    number = "{chart.bar_number(index)}"
+    number = "{chart.bar_number(index)}".pad_start(number_width)
     bpm = chart.bpm(bar).to_fixed(0)
-    lines.push(row(number, start, bpm, cells(chart, bar, average), strays(chart, bar)))
+    layers = split_crowded(cells(chart, bar, average))
+    lines.push(row(number, start, bpm, layers[0], strays(chart, bar)))
+    for layer in layers[1..] { lines.push(row(" ".repeat(number_width), "", "", layer, "")) }
   }
 
   lines
 }
 
 fn row(bar: Str, start: Str, bpm: Str, cells: [Text], strays: Str) -> Text {
-  grid = cells.map(cell => cell.pad_end(2)).join("")
-  "{bar.pad_start(4)} {start.pad_start(8)} {bpm.pad_start(4)} | {grid}| {strays}".trim_end()
+  grid = cells.map(cell => cell.pad_end(cell_width)).join("")
+  "{bar} {start.pad_start(8)} {bpm.pad_start(4)} | {grid}| {strays}".trim_end()
+}
+
+// Returns the cells for each of a bar's lines. Drips that don't fit in a cell go on below it.
+fn split_crowded(cells: [Text]) -> List<List<Text>> {
+  longest = cells.map(cell => cell.size).max() else panic("a bar has cells")
+  List.filled_by(longest.ceil_div(cell_width), layer => {
+    cells.map(cell => copy cell[min(layer * cell_width, cell.size)..].first_bytes(cell_width))
+  })
 }
 
 fn counts(chart: Chart) -> List<Text> {

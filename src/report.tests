@@ -1,5 +1,7 @@
 import random
-import ./meter { Meter }
+import ./charts { Mark }
+import ./grid { Division }
+import ./meter { Fit, Meter }
 import ./taps { any_drips, at }
 
 test "each drip is one symbol in the text" (waits: List<u16>, unit: u8, wanted: Meter?) {
@@ -25,6 +27,86 @@ expect sentence_for([1.0, 0.4, 0.75, 0.4], :three)
 test "two drips on one beat don't push the columns along" {
   heard = [0.0, 0.01, 0.5, 1.0, 1.5].map(time => at(time))
   expect chart_lines(analysis.analyze(heard).chart)[1].ends_with("| oo. o . o . |")
+}
+
+test "more drips than a column holds go on below it" {
+  heard = [0.0, 0.004, 0.008, 0.012, 0.016, 0.5, 1.0, 1.5].map(time => at(time))
+  expect chart_lines(analysis.analyze(heard).chart) == [
+    " bar    start  bpm | 1 & 2 & 3 & | strays",
+    "   1     0.00  120 | oo. o . o . |",
+    "                   | oo          |",
+    "                   | o           |",
+    "   2     1.50  120 | o .         |",
+  ]
+}
+
+test "the columns stay in line past bar 9,999" {
+  beats = List.filled_by(20_001, beat => beat * 2_000_000)
+  lines = chart_lines(chart.lay_out([at(0.0)], beats, Fit { meter: :two, score: 0, downbeat: 0 }))
+  expect lines[0] == "  bar    start  bpm | 1 & 2 & | strays"
+  expect lines[10_000] == "10000 39996.00   30 | . . . . |"
+  expect lines.all(line => line.find('|') == 20)
+}
+
+test "each grid is counted aloud above its columns" {
+  (division, heading) = each(
+    (Division.halves, "| 1 & 2 & |"),
+    (:thirds, "| 1 & a 2 & a |"),
+    (:quarters, "| 1 e & a 2 e & a |"),
+    (:sixths, "| 1 - - & - - 2 - - & - - |"),
+  )
+
+  expect chart_lines(charts.sample([], :two, 0, division).chart)[0].contains(heading)
+}
+
+// A drip as it's printed. A stray has no column.
+data Printed { bar: Int, column: Int?, symbol: Text }
+
+fn in_order(drips: [Printed]) -> List<Printed> {
+  drips.sorted_by(drip => (drip.bar, drip.column else -1, drip.symbol[..]))
+}
+
+fn read_back(lines: [Text]) -> List<Printed> {
+  left = lines[0].find('|') else panic("there's no heading")
+  var seen = List<Printed>(), bar = -1
+  for line in lines[1..] {
+    if line[..4].trim().to_int() is some(number) { bar = number }
+    (columns, some(margin)) = line[left + 2..].cut('|') else panic("a row isn't closed")
+    for at, symbol in columns.bytes {
+      if symbol is not ' ' | '.' {
+        seen.push(Printed { bar, column: at / 2, symbol: "{Char(symbol)}" })
+      }
+    }
+
+    for stray in margin.words() { seen.push(Printed { bar, column: none, symbol: stray }) }
+  }
+
+  seen
+}
+
+test "each drip is printed in its own bar and column" (
+  marks: List<Mark>,
+  meter: Meter,
+  pickup: u8,
+) {
+  made = charts.sample(marks, meter, pickup, each(Division.all))
+  expected = made.places.map(place => {
+    symbol: Text = if place.part is none {
+      "x{(F64(place.drip.time) / 1e6).to_fixed(3)}"
+    } else if place.drip.strength == 1.0 {
+      "O"
+    } else {
+      "o"
+    }
+
+    Printed {
+      bar: place.bar,
+      column: place.part.map(part => place.count * made.parts + part),
+      symbol,
+    }
+  })
+
+  expect in_order(read_back(chart_lines(made.chart))) == in_order(expected)
 }
 
 test "drips that fall at random aren't passed off as a pulse" {

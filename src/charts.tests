@@ -1,0 +1,56 @@
+// Made-up charts, in which every drip's place is known from how it was made.
+import ./chart { Chart }
+import ./drips { Drip }
+import ./grid { Division }
+import ./meter { Fit, Meter }
+
+// A drip is made on a subdivision, or as a stray just after the start of its beat.
+pub data Mark { beat: MarkedBeat, part: u8?, is_strong: Bool }
+
+type MarkedBeat = Int where 0 <= it < 18
+
+// Where a reader should find a drip. `count` is from 0 for the downbeat, and a stray has no part.
+pub data Place { bar: Int, count: Int, part: Int?, drip: Drip }
+
+pub data Sample { chart: Chart, places: List<Place>, per_bar: Int, parts: Int }
+
+// Charts a slowing tap that has up to ten marks. Its first ten beats also have a drip on every
+// subdivision, which is enough to settle the grid. The places are in order of time.
+pub fn sample(marks: [Mark], meter: Meter, pickup: u8, division: Division) -> Sample {
+  per_bar = match meter {
+    :two => 2
+    :three => 3
+    :four => 4
+  }
+
+  parts = match division {
+    :halves => 2
+    :thirds => 3
+    :quarters => 4
+    :sixths => 6
+  }
+
+  downbeat = Int(pickup) % per_bar
+  beats = List.filled_by(19, beat => 600_000 * beat + 6_000 * beat * beat)
+  settling = List.filled_by(10 * parts, i => Mark {
+    beat: i / parts,
+    part: u8(i % parts),
+    is_strong: i == 0,
+  })
+
+  places = (settling + marks.first_items(10))
+    .map(mark => {
+      (start, length) = (beats[mark.beat], beats[mark.beat + 1] - beats[mark.beat])
+      part = mark.part.map(any_part => Int(any_part) % parts)
+      offset = if part is some(on) { length * on / parts } else { length / 10 }
+      since_pickup = mark.beat + per_bar - downbeat
+      drip = Drip { time: start + offset, strength: if mark.is_strong { 1.0 } else { 0.0 } }
+      Place { bar: since_pickup / per_bar, count: since_pickup % per_bar, part, drip }
+    })
+    .sorted_by(place => place.drip.time)
+
+  charted =
+    chart.lay_out(places.map(place => place.drip), beats, Fit { meter, score: 100, downbeat })
+  expect charted.division == division
+  Sample { chart: charted, places, per_bar, parts }
+}
