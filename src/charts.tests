@@ -1,8 +1,11 @@
 // Made-up charts, in which every drip's place is known from how it was made.
+import ./analysis { Analysis }
 import ./chart { Chart }
 import ./drips { Drip }
 import ./grid { Division }
-import ./meter { Fit, Meter }
+import ./meter { Fit, Meter, Score }
+import ./pulse { Tempo }
+import ./taps { at }
 
 // A drip is made on a subdivision, or as a stray just after the start of its beat.
 pub data Mark { beat: MarkedBeat, part: u8?, is_strong: Bool }
@@ -53,4 +56,17 @@ pub fn sample(marks: [Mark], meter: Meter, pickup: u8, division: Division) -> Sa
     chart.lay_out(places.map(place => place.drip), beats, Fit { meter, score: 100, downbeat })
   expect charted.division == division
   Sample { chart: charted, places, per_bar, parts }
+}
+
+// An analysis of one beat, in which the meters have these scores.
+pub fn scored(twos: Score, threes: Score, fours: Score) -> Analysis {
+  fits: List<Fit> = [
+    Fit { meter: :three, score: threes, downbeat: 0 },
+    Fit { meter: :two, score: twos, downbeat: 0 },
+    Fit { meter: :four, score: fours, downbeat: 0 },
+  ]
+
+  verdict = meter.judge(fits)
+  charted = chart.lay_out([at(0.0)], [0, 1_000_000], verdict.best)
+  Analysis { tempos: [Tempo { bpm: 60.0, score: 3.0 }], fits, verdict, chart: charted }
 }

@@ -1,3 +1,5 @@
+import ./charts { Mark }
+import ./grid { Division }
 import ./meter { Meter }
 import ./taps { any_drips, at }
 
@@ -26,4 +28,92 @@ test "two drips on one beat don't hide each other" {
   picture = svg(analysis.analyze([0.0, 0.0, 0.5, 1.0, 1.5].map(time => at(time))))
   expect picture.contains(`translate(18.0 74) scale(1.20)"><title>drip 1 `)
   expect picture.contains(`translate(18.0 46) scale(1.20)"><title>drip 2 `)
+}
+
+// Returns what's between the first `start` and the `end` after it.
+fn between(text: Str, start: Str, end: Str) -> Text {
+  (_, some(rest)) = text.cut_text(start) else panic("the picture lacks a part")
+  rest.cut_text(end).0
+}
+
+// Cuts the text at each `start`, and leaves out what's before the first.
+fn pieces_from(text: Str, start: Str) -> List<Text> {
+  text.split_text(start).map(piece => copy piece).split_off(1)
+}
+
+// The bars of a whole picture of this chart.
+fn drawn_bars(chart: Chart) -> List<Text> {
+  pieces_from(svg(Analysis { ..charts.scored(0, 0, 0), chart }), `<g class="bar"`)
+}
+
+test "each drip is drawn in its own bar, on its own tick" (
+  marks: List<Mark>,
+  meter: Meter,
+  pickup: u8,
+) {
+  made = charts.sample(marks, meter, pickup, each(Division.all))
+  bars = drawn_bars(made.chart)
+  for i, place in made.places {
+    title = "<title>drip {i + 1} at {(F64(place.drip.time) / 1e6).to_fixed(3)} s<"
+    [bar] = bars.filter(drawn => drawn.contains(title)) else panic("not in exactly one bar")
+    expect between(bar, `class="number">`, "<")
+      == if place.bar == 0 { "pickup" } else { "{place.bar}" }
+
+    drop = bar.lines().first_where(line => line.contains(title)) else panic("it was there")
+    fraction = if place.part is some(part) { F64(part) / F64(made.parts) } else { 0.1 }
+    x = (18.0 + 76.0 * (F64(place.count) + fraction)).to_fixed(1)
+    kind = if place.part is none { "stray" } else { "water" }
+    expect drop.contains("class=\"{kind}\" transform=\"translate({x} ")
+
+    // A beat has a long tick, a subdivision a short one, and a stray none.
+    expect bar.contains("M{x} 58v32") == (place.part == 0)
+    expect bar.contains("M{x} 69v10") == ((place.part else 0) > 0)
+  }
+}
+
+test "no bar is drawn over another or off the page" {
+  found = analysis.analyze(List.filled_by(each(12, 13, 37), beat => at(F64(beat))), each(Meter.all))
+  picture = svg(found)
+  page_height = between(picture, `height="`, `"`).to_int() else panic("there's no height")
+  var previous = (0, 0, 0)
+  for bar in drawn_bars(found.chart) {
+    corner = between(bar, "translate(", ")").words().filter_map(word => word.to_int())
+    size = [`width="`, `height="`].filter_map(name => between(bar, name, `"`).to_int())
+    (left, top, right, bottom) = (corner[0], corner[1], corner[0] + size[0], corner[1] + size[1])
+    expect top >= previous.2 or (top == previous.1 and left >= previous.0)
+    expect left >= 0 and margin + right <= width and bottom <= page_height
+    previous = (right, top, bottom)
+  }
+}
+
+test "the band is drawn on the beats that it plays" (marks: List<Mark>, meter: Meter, pickup: u8) {
+  chart = charts.sample(marks, meter, pickup, :halves).chart
+  notes = music.accompaniment(chart)
+  drawn = drawn_bars(chart).flat_map(bar => pieces_from(bar, "class='grid'"))
+  expect drawn.size == chart.beats.size - 1
+  for beat, shapes in drawn {
+    played = notes.filter(note => note.start == chart.beats[beat]).map(note => note.voice)
+    expect shapes.contains("class='bass'") == played.has(:bass)
+    expect shapes.contains("class='strum'") == played.has(:chord)
+  }
+}
+
+test "the best meter and its rivals are marked and named, and no other is" {
+  (twos, threes, fours) = (each(0, 50, 58, 59), each(0, 50, 58, 59), each(0, 50, 58, 59))
+  picture = svg(charts.scored(twos, threes, fours))
+  headline = between(picture, `class="headline">`, "<")
+  for (title, score) in [("twos", twos), ("threes", threes), ("fours", fours)] {
+    is_near_top = max(twos, max(threes, fours)) - score <= 8
+    row = between(picture, ">{title}</text>", "</g>")
+    color = if is_near_top { "water" } else { "muted" }
+    expect row.contains("width=\"{2 * score}\" height=\"22\" class=\"{color}\"")
+    expect row.ends_with(">{score}</text>")
+    expect headline.contains(title) == is_near_top
+  }
+}
+
+test "marked meters and strays don't look like the others" {
+  picture = svg(charts.scored(0, 0, 0))
+  fills = ["water", "muted", "stray"].map(class => between(picture, ".{class} \{ fill: #", " "))
+  expect Set.of(fills).size == 3
 }

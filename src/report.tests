@@ -24,6 +24,17 @@ expect sentence_for([1.0, 0.4, 0.75, 0.4])
 expect sentence_for([1.0, 0.4, 0.75, 0.4], :three)
   == "The beats group in fours, but twos score nearly alike. They're charted in threes, as you asked."
 
+test "the report names the best meter and its rivals, and gives every score" {
+  (twos, threes, fours) = (each(0, 50, 58, 59), each(0, 50, 58, 59), each(0, 50, 58, 59))
+  lines = text(charts.scored(twos, threes, fours)).lines().map(line => copy line)
+  top = max(twos, max(threes, fours))
+  for (title, score) in [("twos", twos), ("threes", threes), ("fours", fours)] {
+    expect lines[2].count(title) == if top - score <= 8 { 1 } else { 0 }
+    expect score == top or not lines[2].starts_with("The beats group in {title}")
+    expect lines[4].contains("{title} ({score})")
+  }
+}
+
 test "two drips on one beat don't push the columns along" {
   heard = [0.0, 0.01, 0.5, 1.0, 1.5].map(time => at(time))
   expect chart_lines(analysis.analyze(heard).chart)[1].ends_with("| oo. o . o . |")
