@@ -1,5 +1,6 @@
 // These tests run the real main on a simulated machine.
 import server/scenarios { CommandResult, read_file, read_file_bytes, run_command }
+import ./ears
 
 const waltz = "0 9\n0.5 4\n1 4\n1.5 9\n2 4\n2.25 2\n2.5 4\n3 9\n3.5 4\n3.69 1\n4 4\n4.5 9\n"
 
@@ -63,6 +64,64 @@ test "every drip is heard at its time in the saved sound" with scenarios {
     }
 
     expect clicks == drips.parse(waltz).map(drip => drip.time * 441 / 10_000)
+  })
+}
+
+// Each beat is 4% longer than the one before.
+const slowing_beats = [
+  0.5, 1.0, 1.52, 2.061, 2.623, 3.208, 3.816, 4.449, 5.107, 5.791, 6.503, 7.243, 8.013,
+]
+
+// The MIDI pitches that the band should strike on each of those beats.
+fn band_part(per_bar: Int) -> List<List<Int>> {
+  d_minor: List<Int> = [57, 62, 65]
+  g_minor: List<Int> = [58, 62, 67]
+  c_major: List<Int> = [55, 60, 64]
+  a_seven: List<Int> = [55, 61, 64]
+  bars: List<List<List<Int>>> = match per_bar {
+    2 => [
+      [[38], d_minor],
+      [[43], g_minor],
+      [[48], c_major],
+      [[41], [57, 60, 65]],
+      [[46], [58, 62, 65]],
+      [[45], a_seven],
+    ]
+    3 => [
+      [[38], d_minor, d_minor],
+      [[43], g_minor, g_minor],
+      [[48], c_major, c_major],
+      [[45], a_seven, a_seven],
+    ]
+    else => [
+      [[38], d_minor, [45], d_minor],
+      [[43], g_minor, [38], g_minor],
+      [[45], a_seven, [40], a_seven],
+    ]
+  }
+
+  bars.flat_map(bar => bar) + [[38, 57, 62, 65]]
+}
+
+test "the saved sound has the bass and chords on the beats of a slowing tap" with scenarios {
+  per_bar = each(2, 3, 4)
+  with_tool(() => {
+    lines =
+      List.filled_by(13, beat => "{slowing_beats[beat]} {if beat % per_bar == 0 { 9 } else { 4 }}")
+    expect run_command("-", input: lines.join("\n")).exit_code == 0
+    samples = ears.samples_in(read_file_bytes("waltz.wav") else panic("no sound was saved"))
+    for beat, pitches in band_part(per_bar) {
+      time = slowing_beats[beat]
+      for pitch in pitches {
+        expect ears.is_struck(samples, pitch, time)
+        expect not ears.is_struck(samples, pitch, time + 0.25)
+      }
+
+      // The bass stays off the chords' beats.
+      if pitches[0] > 48 {
+        expect [38, 43, 48].all(low => not ears.is_struck(samples, low, time))
+      }
+    }
   })
 }
 

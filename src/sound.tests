@@ -1,12 +1,13 @@
+import ./ears
+import ./music { Chord }
+
 fn wav_of(notes: [Note]) -> List<u8> {
   var bytes = List<u8>()
   write_wav(notes, piece => bytes.extend(piece))
   bytes
 }
 
-fn samples_of(notes: [Note]) -> List<Int> {
-  wav_of(notes)[44..].chunks(2).map(pair => Int(i16.wrap(pair.le16(0) else panic("half a sample"))))
-}
+fn samples_of(notes: [Note]) -> List<Int> { ears.samples_in(wav_of(notes)) }
 
 fn drip_at(start: Int, voice: Voice = :drip) -> Note {
   Note { start, length: music.drip_length, voice, pitch: 86, loudness: 0.25 }
@@ -69,4 +70,76 @@ test "a bass note is in tune, and ends without a click" {
 
   expect cycles == 110
   expect samples[samples.size - 1].abs() <= 1
+}
+
+// Every voice and pitch that the band has.
+fn band_sounds() -> List<(Voice, Int)> {
+  var sounds = List<(Voice, Int)>()
+  for chord in Chord.all {
+    for pitch in [chord.root, chord.fifth] { sounds.push_unique((:bass, pitch)) }
+    for pitch in chord.upper { sounds.push_unique((:chord, pitch)) }
+  }
+
+  sounds
+}
+
+test "the band's softest notes are heard at once, and in tune" {
+  for (voice, pitch) in band_sounds() {
+    samples = samples_of([Note { start: 10_000, length: 500_000, voice, pitch, loudness: 0.4 }])
+    expect samples[..441].all(sample => sample == 0)
+    expect samples[441..441 + 220].any(sample => sample.abs() > 500)  // within 5 ms
+
+    heard = ears.level(samples, pitch, 0.0, 0.5)
+    expect heard > 0.015
+    expect [pitch - 1, pitch + 1].all(other => ears.level(samples, other, 0.0, 0.5) < heard / 5.0)
+  }
+}
+
+// Adds the notes up in one long list.
+fn plain_mix(notes: [Note]) -> List<F64> {
+  var mix = List<F64>()
+  for note in notes {
+    start = ears.position_of(F64(note.start) / 1e6)
+    length = ears.position_of(F64(note.length) / 1e6)
+    mix.grow_to(start + length, 0.0)
+    for i, level in waveform(note.voice, note.pitch)[..length] {
+      mix[start + i] += 32_000.0 * level * note.loudness * min(F64(length - i) / 2500.0, 1.0)
+    }
+  }
+
+  mix
+}
+
+type Tenths = Int where 0 <= it <= 70
+
+// Times are coarse and pitches are few, so that notes often share them.
+data Played { start: Tenths, length: Tenths, voice: Voice, is_high: Bool, is_soft: Bool }
+
+fn expect_plain_mix(played: [Played]) {
+  // They're soft enough that the limiter leaves them alone.
+  notes = played.map(each => Note {
+    start: each.start * 100_000,
+    length: min(1 + each.length, if each.voice is :bass | :chord { 30 } else { 5 }) * 100_000,
+    voice: each.voice,
+    pitch: if each.is_high { 62 } else { 57 },
+    loudness: if each.is_soft { 0.1 } else { 0.25 },
+  })
+
+  (samples, mix) = (samples_of(notes), plain_mix(notes))
+  expect samples.size == mix.size
+  var worst = 0.0
+  for i, sample in samples { worst = max(worst, (F64(sample) - mix[i]).abs()) }
+  expect worst < 0.501
+}
+
+test "the mix is the sum of all its notes" (played: List<Played>) {
+  set_time_limit(120s)
+  expect_plain_mix(played.first_items(5))
+}
+
+test "notes that share a start or a pitch are all mixed in, each in its own voice" {
+  note = Played { start: 3, length: 4, voice: :chord, is_high: true, is_soft: true }
+  expect_plain_mix(
+    Voice.all.map(voice => Played { ..note, voice }) + [note, Played { ..note, is_high: false }]
+  )
 }
