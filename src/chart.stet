@@ -1,20 +1,32 @@
 // Arranges the drips in bars. The text, the picture and the music are all made from a Chart.
 import ./drips { Drip }
-import ./grid { Division, Spot }
+import ./grid { Beats, Division, Spot }
 import ./meter { Fit, Meter }
 
 // A bar has the beats from `first_beat` up to `end_beat`, and the positions of its drips.
 pub data Bar { first_beat: Int, end_beat: Int, drips: List<Size> }
 
-pub data Chart {
-  drips: List<Drip>,
-  spots: List<Spot>,  // one for each drip
-  beats: List<Int>,
-  division: Division,
-  meter: Meter,
-  downbeat: Size,  // the first beat that begins a bar. Any before it are a pickup.
-  bars: List<Bar>,
+pub type Chart {
+  pub readonly drips: List<Drip>,
+  pub readonly spots: List<Spot>,  // one for each drip
+  pub readonly beats: Beats,
+  pub readonly division: Division,
+  pub readonly meter: Meter,
+  pub readonly downbeat: Size,  // the first beat that begins a bar. Any before it are a pickup.
+  pub readonly bars: List<Bar>,
 }
+  claim @downbeat < @meter.beats and are_regular(@bars, @beats.size - 1, @meter.beats, @downbeat)
+  claim every bar in @bars { 0 <= bar.first_beat < bar.end_beat < @beats.size }
+  claim @spots.size == @drips.size
+    and every i, drip in @drips { grid.is_true_spot(@spots[i], drip.time, @beats, @division) }
+
+  // Each drip is shown once, in the bar that has its beat.
+  claim every drip in 0..@drips.size { times_shown(@bars, drip) == 1 }
+  claim every bar in @bars {
+    every drip in bar.drips {
+      drip < @spots.size and bar.first_beat <= @spots[drip].beat < bar.end_beat
+    }
+  }
 
 pub fn Bar.beat_count(self) -> Int { @end_beat - @first_beat }
 
@@ -34,20 +46,9 @@ spec fn times_shown(bars: [Bar], drip: Int) -> Int {
   bars.sum(bar => bar.drips.count(each => each == drip))
 }
 
-pub fn lay_out(drips: [Drip], beats: [Int], fit: Fit) -> Chart {
-  require beats.size >= 2
-  claim identical(result.drips, drips) and result.beats == beats and result.meter == fit.meter
-  claim are_regular(result.bars, beats.size - 1, fit.meter.beats, fit.downbeat)
-  claim result.spots.size == drips.size and every i, drip in drips {
-    grid.is_true_spot(result.spots[i], drip.time, beats, result.division)
-  }
-
-  claim every drip in 0..drips.size { times_shown(result.bars, drip) == 1 }
-  claim every bar in result.bars {
-    every drip in bar.drips {
-      drip < drips.size and bar.first_beat <= result.spots[drip].beat < bar.end_beat
-    }
-  }
+pub fn lay_out(drips: [Drip], beats: Beats, fit: Fit) -> Chart {
+  claim identical(result.drips, drips) and result.beats == beats
+  claim result.meter == fit.meter and result.downbeat == fit.downbeat
 
   division = grid.choose_division(drips, beats)
   spots = drips.map(drip => grid.locate(drip.time, beats, division))

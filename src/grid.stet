@@ -10,12 +10,22 @@ pub table Division | parts: Int | precision: Int | title: Str | counts: Str {
   sixths           | 6          | 24             | "sixths"   | "--&--"
 }
 
+// The times at which the beats start, and then the time at which the last one ends. The first may
+// be before 0, if the drips begin partway through a beat.
+pub type Beats = List<Int> where it.size >= 2 and every i in 1..it.size { it[i - 1] < it[i] }
+
 // `part` counts from 0, which is on the beat. It's none for a stray, which falls during its beat.
 pub data Spot { beat: Size, part: Size? }
 
+// What "close" means to a user, as 1/this of a beat. It's apart from the table, which it checks.
+spec fn closeness(parts: Int) -> Int {
+  if parts == 6 { 24 } else if parts == 4 { 16 } else { 12 }
+}
+
 // Whether a moment that's `offset` into a beat is on this part of it. The last part is the end.
 spec fn is_on(offset: Int, length: Int, division: Division, part: Int) -> Bool {
-  (offset * division.parts - part * length).abs() * division.precision <= length * division.parts
+  (offset * division.parts - part * length).abs() * closeness(division.parts)
+    <= length * division.parts
 }
 
 fn nearest_part(offset: Int, length: Int, division: Division) -> Size? {

@@ -9,6 +9,8 @@ pub table Meter | beats: Int | title: Str {
   four          | 4          | "fours"
 }
 
+claim Meter.two.beats == 2 and Meter.three.beats == 3 and Meter.four.beats == 4
+
 // The percentage of the variation in the beats' accents that a meter explains.
 pub type Score = Int where 0 <= it <= 100
 

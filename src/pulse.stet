@@ -1,12 +1,8 @@
 // Weighs the possible tempos, and lays out the beats of the most plausible.
 import ./drips { Drip, in_seconds }
-import ./grid
+import ./grid { Beats }
 import ./meter
 import ./tracker { Landing, Onset, ticks_per_beat }
-
-// The times at which the beats start, and then the time at which the last one ends. The first may
-// be before 0, if the drips begin partway through a beat.
-pub type Beats = List<Int> where it.size >= 2 and every i in 1..it.size { it[i - 1] < it[i] }
 
 // A tempo that was weighed. `bpm` is its median, and a clear pulse scores from 2 to 4.
 pub data Tempo { bpm: F64, score: F64 }
