@@ -22,13 +22,20 @@ pub data Verdict { best: Fit, rivals: List<Fit> }
 
 const nearly_alike = 8
 
+// The best has the highest score, and its rivals are exactly the other meters within 8 points.
+pub spec fn is_fair(verdict: Verdict, fits: [Fit]) -> Bool {
+  fits.has(verdict.best)
+    and (every fit in fits { fit.score <= verdict.best.score })
+    and (every rival in verdict.rivals { fits.has(rival) })
+    and every fit in fits {
+      verdict.rivals.has(fit)
+        == (fit.meter != verdict.best.meter and verdict.best.score - fit.score <= 8)
+    }
+}
+
 pub fn judge(fits: [Fit]) -> Verdict {
   require fits.size > 0
-  claim fits.has(result.best) and every fit in fits { fit.score <= result.best.score }
-  claim every fit in fits {
-    result.rivals.has(fit)
-      == (fit.meter != result.best.meter and result.best.score - fit.score <= 8)
-  }
+  claim is_fair(result, fits)
 
   best = fits.min_by(fit => -fit.score) else panic("there's at least one fit")
   rivals = fits.filter(fit => fit.meter != best.meter and fit.score >= best.score - nearly_alike)
@@ -37,6 +44,8 @@ pub fn judge(fits: [Fit]) -> Verdict {
 
 // Returns how well each meter fits, in the order of `Meter.all`.
 pub fn weigh(drips: [Drip], beats: [Int]) -> List<Fit> {
+  claim result.map(fit => fit.meter) == [:three, :two, :four]
+
   heard = accents_by_phrase(phrases.split(drips, beats), drips, beats)
   Meter.all.map(meter => fit(meter, heard))
 }

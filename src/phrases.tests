@@ -1,4 +1,6 @@
 import ./analysis
+import ./meter { Meter }
+import ./pulse
 import ./taps { Tap, at }
 
 test "a pause is stretched or squeezed, and the phrases' own beats don't move" {
@@ -18,4 +20,21 @@ test "the strong drips stay on the downbeat after a pause of any length" {
   for i, spot in found.chart.spots {
     expect spot.part == 0 and found.chart.count_of(spot.beat) == i % 3
   }
+}
+
+test "fitting the pauses moves no beat that has a drip in it" (waits: List<u8>, wanted: Meter) {
+  // One wait in four is a pause of up to two minutes.
+  var heard = List<Drip>(), time = 0.0
+  for wait in waits.first_items(24) + [1, 2, 3] {
+    time += if wait % 4 == 0 { F64(wait) * 0.47 + 3.0 } else { 0.5 }
+    heard.push(at(time, F64(wait % 3 + 1) / 3.0))
+  }
+
+  before = pulse.find(heard).beats
+  after = analysis.analyze(heard, wanted).chart.beats
+  for drip in heard { expect beat_around(drip, after) == beat_around(drip, before) }
+}
+
+fn beat_around(drip: Drip, beats: [Int]) -> (Int?, Int?) {
+  (beats.last_where(time => time <= drip.time), beats.first_where(time => time > drip.time))
 }
