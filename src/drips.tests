@@ -28,3 +28,11 @@ test "every time that's written is read back to the microsecond" (times: List<Ti
   text = times.map(time => "{time / second}.{(time % second).zero_pad(6)} 1\n").join("")
   expect parse(text).map(drip => drip.time) == times.sorted()
 }
+
+// The proof that no note is silent takes this for granted.
+test "strengths on any scale come out from 0 to 1" (strengths: List<F64>) {
+  text = strengths.filter(each => each.is_finite()).map(each => "1 {each.abs()}\n").join("")
+  expect parse(text).all(drip => 0.0 <= drip.strength <= 1.0)
+}
+
+expect parse("1 1e999") fails BadLine { number: 1, mistake: :bad_strength }

@@ -60,6 +60,11 @@ table pattern(meter: Meter, count: Int) -> Stroke {
 // What the band plays on one beat of a bar. The music grows out of the drips: if there's room, they
 // have a bar to themselves, and then a bar with just the bass. It waits while the tap is silent.
 pub fn stroke_at(chart: Chart, index: Int, beat: Int) -> Stroke {
+  require 0 <= index < chart.bars.size
+  require chart.bars[index].first_beat <= beat < chart.bars[index].end_beat
+  claim (result is :root | :fifth | :ending) == is_due(chart, index, beat, :bass)
+  claim (result is :chord | :ending) == is_due(chart, index, beat, :chord)
+
   bar = chart.bars[index]
   if chart.beats[beat] < 0 { return :rest }
   if index == chart.bars.size - 1 {
@@ -81,10 +86,18 @@ pub fn is_accompanied(chart: Chart, index: Int) -> Bool {
   false
 }
 
+spec fn have_strengths_in_range(chart: Chart) -> Bool {
+  every drip in chart.drips { 0.0 <= drip.strength <= 1.0 }
+}
+
 // Returns a note for each drip, in the drips' order.
 pub fn drip_notes(chart: Chart) -> List<Note> {
   claim result.size == chart.drips.size and every i, drip in chart.drips {
     result[i].start == drip.time and result[i].length > 0 and result[i].voice is :drip | :stray
+  }
+
+  claim if have_strengths_in_range(chart) {
+    every note in result { note.loudness >= 0.25 }
   }
 
   List.filled_by(chart.drips.size, i => {
@@ -103,8 +116,63 @@ pub fn drip_notes(chart: Chart) -> List<Note> {
   })
 }
 
+// Whether the band owes a note in this voice on this beat of a bar. It's worded from NOTES.md, and
+// counts from the bar line, so that it shares nothing with `stroke_at`.
+spec fn is_due(chart: Chart, index: Int, beat: Int, voice: Voice) -> Bool {
+  if not 0 <= index < chart.bars.size or voice is :drip | :stray { return false }
+  bar = chart.bars[index]
+  if not bar.first_beat <= beat < bar.end_beat or chart.beats[beat] < 0 { return false }
+  count = beat - bar.first_beat
+
+  // Both end the piece, on the last bar's first beat that isn't before time 0.
+  if index == chart.bars.size - 1 { return count == 0 or chart.beats[beat - 1] < 0 }
+
+  number = if chart.downbeat > 0 { index } else { index + 1 }
+  entry = if chart.bars.size < 8 { 1 } else if voice == :bass { 2 } else { 3 }
+  is_strong = count == 0 or (chart.meter == :four and count == 2)
+  bar.drips.size > 0 and number >= entry and is_strong == (voice == :bass)
+}
+
+// Whether the note starts with this beat, and lasts for it, or else for three seconds.
+spec fn fills(note: Note, chart: Chart, beat: Int) -> Bool {
+  0 <= beat < chart.beats.size - 1
+    and note.start == chart.beats[beat]
+    and min(chart.beats[beat + 1] - note.start, 3_000_000) <= note.length <= 3_000_000
+}
+
+pub spec fn has_all_that_is_due(notes: [Note], chart: Chart) -> Bool {
+  every index in 0..chart.bars.size {
+    every beat in 0..chart.beats.size {
+      every voice: Voice {
+        if is_due(chart, index, beat, voice) {
+          any note in notes { note.voice == voice and fills(note, chart, beat) }
+        }
+      }
+    }
+  }
+}
+
+pub spec fn is_called_for(note: Note, chart: Chart) -> Bool {
+  any index in 0..chart.bars.size {
+    any beat in 0..chart.beats.size {
+      is_due(chart, index, beat, note.voice) and fills(note, chart, beat)
+    }
+  }
+}
+
 pub fn accompaniment(chart: Chart) -> List<Note> {
+  claim has_all_that_is_due(result, chart)
+  claim every note in result { is_called_for(note, chart) }
   claim every note in result { chart.beats.has(note.start) }
+
+  // The drips aren't left to play alone, unless every beat starts before the sound does.
+  claim if chart.beats[chart.beats.size - 2] >= 0 {
+    result.any(note => note.voice == :bass) and result.any(note => note.voice == :chord)
+  }
+
+  claim if have_strengths_in_range(chart) {
+    every note in result { note.loudness >= 0.4 }
+  }
 
   var notes = List<Note>()
   for index, bar in chart.bars {
@@ -120,11 +188,22 @@ pub fn accompaniment(chart: Chart) -> List<Note> {
 
 // The band plays more softly as the drips do.
 fn loudness_of(chart: Chart, bar: Bar) -> F64 {
+  claim if have_strengths_in_range(chart) { result >= 0.4 }
+
   0.4 + 0.6 * (bar.drips.map(drip => chart.drips[drip].strength).max() else 0.0)
 }
 
 fn play(stroke: Stroke, chord: Chord, start: Int, end: Int, loudness: F64) -> List<Note> {
-  claim every note in result { note.start == start }
+  require start < end
+  claim every note in result { identical(note.loudness, loudness) }
+  claim every note in result {
+    note.start == start
+      and min(end - start, 3_000_000) <= note.length <= 3_000_000
+      and note.voice is :bass | :chord
+  }
+
+  claim result.any(note => note.voice == :bass) == (stroke is :root | :fifth | :ending)
+  claim result.any(note => note.voice == :chord) == (stroke is :chord | :ending)
 
   low = Note {
     start,

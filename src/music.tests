@@ -41,3 +41,11 @@ test "the last chord is played even if the last drip falls just short of its bar
   charted = chart.lay_out(heard, List.filled_by(5, beat => beat * second), fit)
   expect charted.bars[1].drips.is_empty() and strokes(charted, 1) == [:ending]
 }
+
+test "the band doesn't play on a beat that starts before the sound does" {
+  fit = meter.Fit { meter: :three, score: 100, downbeat: 0 }
+  one_bar = chart.lay_out([at(0.0)], [-500_000, 500_000, 1_500_000], fit)
+  expect strokes(one_bar, 0) == [:rest, :ending]
+  two_bars = chart.lay_out([at(0.0)], List.filled_by(5, beat => beat * second - 500_000), fit)
+  expect strokes(two_bars, 0) == [:rest, :chord, :chord]
+}
