@@ -41,7 +41,21 @@ fn read_input(path: Path?) -> Input {
 }
 
 // The list of drips may be the only record of them.
+claim before io.save_with(path, _, _) {
+  any check_not_input(output, input) returned _ {
+    output == path and last read_input returned read and identical(input, read)
+  }
+}
+
+claim never uses files except [files.read, io.save_with]
+
 fn check_not_input(output: Path, input: Input) {
+  claim if succeeds and input.identity is some(read) {
+    any io.stat(path) returned found {
+      path == output and not (found is some(target) and read.is_same_file(target))
+    }
+  }
+
   if input.identity is some(read)
       and io.stat(output) is some(target)
       and read.is_same_file(target) {
@@ -50,8 +64,30 @@ fn check_not_input(output: Path, input: Input) {
 }
 
 fn run(options: Options) {
-  claim before io.save_with(path, _, _) { check_not_input(output: path) returned _ }
-  claim never uses files except [files.read, io.save_with]
+  // The drips that were read are analyzed, in the meter that was asked for.
+  claim before drips.parse(text) { last read_input returned input and text == input.text }
+  claim before analysis.analyze(heard, wanted) {
+    last drips.parse returned parsed and identical(heard, parsed) and wanted?.beats == options.meter
+  }
+
+  // All three outputs are made from that one analysis, and the sound from all of its notes.
+  claim analysis.analyze.calls.size <= 1
+  claim before sound.write_wav(notes, _) {
+    last analysis.analyze returned found
+      and identical(notes, music.drip_notes(found.chart) + music.accompaniment(found.chart))
+  }
+
+  claim before picture.svg(drawn) {
+    last analysis.analyze returned found and identical(drawn, found)
+  }
+
+  claim before report.text(told) {
+    last analysis.analyze returned found and identical(told, found)
+  }
+
+  claim if succeeds {
+    sound.write_wav called and picture.svg called and report.text called
+  }
 
   input = read_input(options.file.path())
   wav: Path = options.wav?.path() else "waltz.wav"

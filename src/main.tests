@@ -1,5 +1,5 @@
 // These tests run the real main on a simulated machine.
-import server/scenarios { CommandResult, read_file, read_file_bytes, run_command }
+import server/scenarios { CommandResult, read_file, read_file_bytes, run_command, write_file }
 import ./ears
 
 const waltz = "0 9\n0.5 4\n1 4\n1.5 9\n2 4\n2.25 2\n2.5 4\n3 9\n3.5 4\n3.69 1\n4 4\n4.5 9\n"
@@ -37,6 +37,15 @@ test "--meter overrides the best meter" with scenarios {
   with_tool(() => {
     expect run_command("tap.txt --meter 4").stdout.contains("| 1 & 2 & 3 & 4 & |")
     expect run_command("tap.txt --meter 5").exit_code == 2
+  })
+}
+
+test "the saved chart and the report are in the meter that was asked for" with scenarios {
+  (beats, wanted) = each((2, Meter.two), (3, :three), (4, :four))
+  with_tool(() => {
+    found = analysis.analyze(drips.parse(waltz), wanted)
+    expect run_command("tap.txt --meter {beats}") == CommandResult { stdout: report.text(found) }
+    expect read_file("waltz.svg") == picture.svg(found)
   })
 }
 
@@ -130,6 +139,15 @@ test "the list of drips is never overwritten" with scenarios {
     expect run_command("tap.txt {each("--wav", "--svg")} ./tap.txt")
       == refusal(2, "an output would overwrite the list of drips")
     expect read_file("tap.txt") == waltz
+  })
+}
+
+test "a list that has an output's usual name isn't overwritten" with scenarios {
+  name = each("waltz.wav", "waltz.svg")
+  with_tool(() => {
+    write_file(name, waltz)
+    expect run_command(name) == refusal(2, "an output would overwrite the list of drips")
+    expect read_file(name) == waltz
   })
 }
 
