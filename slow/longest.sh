@@ -9,3 +9,4 @@ awk 'BEGIN { for (beat = 0; beat <= 93600; beat++) printf "%.1f %s\n", beat / 2,
 "$PROGRAM" drips.txt > report.txt
 [ "$(grep -c '| O \. o \. o \. |' report.txt)" -eq 31200 ]
 [ "$(wc -c < waltz.wav)" -eq $((44 + (46800 + 3) * 88200)) ]
+[ "$(sed 1,6d report.txt | awk '{ print index($0, "|") }' | sort -u)" -eq 21 ]

@@ -64,6 +64,7 @@ pub fn stroke_at(chart: Chart, index: Int, beat: Int) -> Stroke {
   require chart.bars[index].first_beat <= beat < chart.bars[index].end_beat
   claim (result is :root | :fifth | :ending) == is_due(chart, index, beat, :bass)
   claim (result is :chord | :ending) == is_due(chart, index, beat, :chord)
+  claim if result == :ending { index == chart.bars.size - 1 }
 
   bar = chart.bars[index]
   if chart.beats[beat] < 0 { return :rest }
@@ -93,7 +94,9 @@ spec fn have_strengths_in_range(chart: Chart) -> Bool {
 // Returns a note for each drip, in the drips' order.
 pub fn drip_notes(chart: Chart) -> List<Note> {
   claim result.size == chart.drips.size and every i, drip in chart.drips {
-    result[i].start == drip.time and result[i].length > 0 and result[i].voice is :drip | :stray
+    result[i].start == drip.time
+      and result[i].length >= 100_000
+      and result[i].voice is :drip | :stray
   }
 
   claim if have_strengths_in_range(chart) {
@@ -140,7 +143,14 @@ spec fn fills(note: Note, chart: Chart, beat: Int) -> Bool {
     and min(chart.beats[beat + 1] - note.start, 3_000_000) <= note.length <= 3_000_000
 }
 
-pub spec fn has_all_that_is_due(notes: [Note], chart: Chart) -> Bool {
+// Whether a chord is over by the next beat, or a bass note within twice its beat's length.
+spec fn gives_way(note: Note, chart: Chart, beat: Int) -> Bool {
+  0 <= beat < chart.beats.size - 1
+    and note.length
+      <= (chart.beats[beat + 1] - note.start) * if note.voice == :bass { 2 } else { 1 }
+}
+
+spec fn has_all_that_is_due(notes: [Note], chart: Chart) -> Bool {
   every index in 0..chart.bars.size {
     every beat in 0..chart.beats.size {
       every voice: Voice {
@@ -152,10 +162,12 @@ pub spec fn has_all_that_is_due(notes: [Note], chart: Chart) -> Bool {
   }
 }
 
-pub spec fn is_called_for(note: Note, chart: Chart) -> Bool {
+spec fn is_called_for(note: Note, chart: Chart) -> Bool {
   any index in 0..chart.bars.size {
     any beat in 0..chart.beats.size {
-      is_due(chart, index, beat, note.voice) and fills(note, chart, beat)
+      is_due(chart, index, beat, note.voice)
+        and fills(note, chart, beat)
+        and (index == chart.bars.size - 1 or gives_way(note, chart, beat))
     }
   }
 }
@@ -200,6 +212,10 @@ fn play(stroke: Stroke, chord: Chord, start: Int, end: Int, loudness: F64) -> Li
     note.start == start
       and min(end - start, 3_000_000) <= note.length <= 3_000_000
       and note.voice is :bass | :chord
+  }
+
+  claim stroke == :ending or every note in result {
+    note.length <= (end - start) * if note.voice == :bass { 2 } else { 1 }
   }
 
   claim result.any(note => note.voice == :bass) == (stroke is :root | :fifth | :ending)

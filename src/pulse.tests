@@ -63,6 +63,12 @@ test "a beat starts with its drip, and one with no drip falls between its neighb
     == [1_000_000, 1_500_000, 2_020_000, 2_560_000, 3_100_000, 3_650_000, 4_200_000]
 }
 
+test "a first drip that's well ahead of the beat doesn't drag it" {
+  drips = [at(0.88, 0.2)] + List.filled_by(12, beat => at(1.0 + F64(beat) / 2.0))
+  beats = find(drips).beats
+  expect beats[0] < 600_000 and beats[1] == 1_000_000
+}
+
 expect find([]) fails NoPulse {}
 expect find([at(1.0)]) fails NoPulse {}
 expect find([at(1.0), at(1.0), at(1.001)]) fails NoPulse {}

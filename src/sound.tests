@@ -34,6 +34,12 @@ test "the faintest drip is heard from its own sample, and not before" {
   expect samples[first_sample] >= 800
 }
 
+test "the faintest drip rings after its click, and only a stray slides past its pitch" {
+  (drip, stray) = (samples_of([drip_at(0)]), samples_of([drip_at(0, :stray)]))
+  expect ears.level(drip, 86, 0.05, 0.15) > 0.01 and ears.level(stray, 86, 0.05, 0.15) < 0.001
+  expect ears.level(stray, 80, 0.0, 0.025) > 0.01 and ears.level(stray, 86, 0.03, 0.06) > 0.01
+}
+
 test "notes that overlap, in any order, add up to what each sounds like alone" {
   bass = Note {
     start: 1_000_000,

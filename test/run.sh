@@ -25,6 +25,13 @@ data_bytes=$(od -An -j40 -N4 -tu4 waltz.wav)
 [ "$(wc -c < waltz.wav)" -eq $((data_bytes + 44)) ]
 [ $((data_bytes / 88200)) -eq 1889 ]
 
+# The band is still playing near the end. A beat is about a second there and a drip lasts half of
+# one, so what's left 0.6 s after a bar's first drip is the bass, and after its last, a chord.
+for time in $(awk '$2 > 0.3 { print $1 }' drips.txt | tail -n 15 | head -n 12); do
+  offset=$(awk "BEGIN { print 44 + 2 * int(($time + 0.6) * 44100) }")
+  od -An -v -j"$offset" -N8820 -td2 -w2 waltz.wav | awk '$1 > 500 { heard = 1 } END { exit !heard }'
+done
+
 # The list is safe when it's redirected to standard input, or behind a link.
 cp drips.txt original.txt
 ln -s drips.txt link.txt
