@@ -30,8 +30,11 @@
   the rest on lines below.
 - A pause of six beats or more is given a beat less, or up to two more, so that the accents after it
   fall on downbeats.
-- The music is in D minor, and ends on a held chord. With eight bars or more, the bass enters in
-  bar 2 and the chords in bar 3. They rest in a pickup, and in a bar with no drips unless it's the last.
+- The music is in D minor. The bass plays on the downbeat, and on the third beat of four, and chords
+  play on the other beats. The last bar has just a held chord with its bass, on its first beat that
+  isn't before time 0.
+- With eight bars or more, counting a pickup, the bass enters in bar 2 and the chords in bar 3. They
+  rest on a beat that starts before 0, and in a pickup or a bar with no drips unless it's the last.
 - A drip rings on a note of its bar's chord, and a stronger one is lower and louder. A stray slides
   in pitch. A drip of strength 0 is still heard.
 - The WAV is 16-bit mono at 44.1 kHz, and starts at time 0 however late the first drip is.
