@@ -142,6 +142,13 @@ test "the list of drips is never overwritten" with scenarios {
   })
 }
 
+test "a list that's piped in isn't overwritten" with scenarios {
+  with_tool(() => {
+    result = run_command("- {each("--wav", "--svg")} tap.txt", input: waltz)
+    expect read_file("tap.txt") == waltz and result.exit_code == 2
+  })
+}
+
 test "a list that has an output's usual name isn't overwritten" with scenarios {
   name = each("waltz.wav", "waltz.svg")
   with_tool(() => {
