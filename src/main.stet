@@ -23,8 +23,10 @@ Options is cli.Cli {
   file as "DRIPS", wav as "--wav FILE", svg as "--svg FILE", meter as "--meter BEATS"
 }
 
-// `identity` is none if the text came through a pipe.
+// `identity` is of the file or the named pipe that was read, if that's known.
 data Input { text: Text, identity: io.Stat? }
+
+fn Input.is_from_file(self) -> Bool { @identity?.kind == :file }
 
 table Clash       | message: LogLine {
   output_is_input | "an output would overwrite the list of drips"
@@ -56,11 +58,25 @@ fn check_not_input(output: Path, input: Input) {
     }
   }
 
+  // What came through a pipe could be from any file, so it matters what the output holds.
+  claim if succeeds and not input.is_from_file() {
+    any io.stat(path) returned found {
+      path == output and (found?.kind != :file or is_replaceable(output) returned true)
+    }
+  }
+
   if input.identity is some(read)
       and io.stat(output) is some(target)
       and read.is_same_file(target) {
     fail Clash.output_is_input
   }
+}
+
+// Whether a file is empty, or begins as our WAV or SVG does, which no list of drips can.
+fn is_replaceable(path: Path) -> Bool {
+  var start = List<u8>()
+  io.open(path).read_with(0, 4, chunk => start.extend(chunk))
+  start.is_empty() or start.starts_with("RIFF") or start.starts_with("<svg")
 }
 
 fn run(options: Options) {

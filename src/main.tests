@@ -149,6 +149,26 @@ test "a list that's piped in isn't overwritten" with scenarios {
   })
 }
 
+test "whatever the piped list was made from, it's left as it was" (source: List<u8>)
+    with scenarios {
+  (options, name) = each(("--wav a", "a"), ("--svg a", "a"), ("", "waltz.wav"), ("", "waltz.svg"))
+  list = concat([each("#", "0", "time", "\u{feff}"), source])
+  with_tool(() => {
+    write_file(name, list)
+    result = run_command("- {options}", input: waltz)
+    expect read_file_bytes(name) == list and result.exit_code == 2
+  })
+}
+
+test "a run from a pipe replaces empty files and earlier outputs" with scenarios {
+  with_tool(() => {
+    for name in ["waltz.wav", "waltz.svg"] { write_file(name, "") }
+    expect run_command("- --meter 2", input: waltz).exit_code == 0
+    expect run_command("-", input: waltz).exit_code == 0
+    expect read_file("waltz.svg") == picture.svg(analysis.analyze(drips.parse(waltz)))
+  })
+}
+
 test "a list that has an output's usual name isn't overwritten" with scenarios {
   name = each("waltz.wav", "waltz.svg")
   with_tool(() => {

@@ -42,3 +42,11 @@ for command in '- --svg drips.txt' 'link.txt --wav drips.txt' 'drips.txt --wav l
   grep -q 'would overwrite' error.txt
   cmp drips.txt original.txt
 done
+
+# It's also safe behind a pipe, whether or not the pipe has a name.
+for name in - /dev/stdin; do
+  code=0
+  grep -v '#' drips.txt | "$PROGRAM" "$name" --wav drips.txt > report.txt 2> error.txt || code=$?
+  cmp drips.txt original.txt
+  [ "$code" -eq 2 ]
+done
