@@ -38,4 +38,6 @@
 - A drip rings on a note of its bar's chord, and a stronger one is lower and louder. A stray slides
   in pitch. A drip of strength 0 is still heard.
 - The WAV is 16-bit mono at 44.1 kHz, and starts at time 0 however late the first drip is.
-- Outputs replace any earlier files. If both are given one name, the sound is saved and the run fails.
+- Outputs replace any earlier files. But a list that's piped in could be from any file, so that run
+  only replaces one that's empty or begins with `RIFF` or `<svg`, as the outputs do.
+- If both outputs are given one name, the sound is saved and the run fails.

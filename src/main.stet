@@ -30,6 +30,7 @@ fn Input.is_from_file(self) -> Bool { @identity?.kind == :file }
 
 table Clash       | message: LogLine {
   output_is_input | "an output would overwrite the list of drips"
+  may_be_input    | "an output would overwrite a file that the piped drips may have come from"
   same_outputs    | "the sound and the chart need different files"
 }
 
@@ -65,10 +66,10 @@ fn check_not_input(output: Path, input: Input) {
     }
   }
 
-  if input.identity is some(read)
-      and io.stat(output) is some(target)
-      and read.is_same_file(target) {
-    fail Clash.output_is_input
+  target = io.stat(output) else return
+  if input.identity is some(read) and read.is_same_file(target) { fail Clash.output_is_input }
+  if not input.is_from_file() and target.kind == :file and not is_replaceable(output) {
+    fail Clash.may_be_input
   }
 }
 
