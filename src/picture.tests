@@ -1,4 +1,5 @@
 import ./charts { Mark }
+import ./drips { Drip }
 import ./grid { Division }
 import ./meter { Meter }
 import ./taps { any_drips, at }
@@ -69,6 +70,40 @@ test "each drip is drawn in its own bar, on its own tick" (
     expect bar.contains("M{x} 58v32") == (place.part == 0)
     expect bar.contains("M{x} 69v10") == ((place.part else 0) > 0)
   }
+}
+
+// A drop as it's drawn. Its shape reaches 9 from its center, or 17 upward, and a stray's outline
+// adds a little.
+data Drawn { x: F64, y: F64, scale: F64 }
+
+fn Drawn.covers_center_of(self, other: Drawn) -> Bool {
+  (other.x - @x).abs() < 10.5 * @scale and -18.5 * @scale < other.y - @y < 10.5 * @scale
+}
+
+fn numbers_in(text: Str) -> List<F64> { text.words().filter_map(word => word.to_float()) }
+
+fn drops_in(bar: Str) -> List<Drawn> {
+  bar.lines().filter(line => line.contains("<title>")).map(line => {
+    drop = line.split_text("<g class=").last() else panic("a drop is a group")
+    center = numbers_in(between(drop, "translate(", ")"))
+    Drawn { x: center[0], y: center[1], scale: numbers_in(between(drop, "scale(", ")"))[0] }
+  })
+}
+
+fn shows_every_drop(bar: Str) -> Bool {
+  drops = drops_in(bar)
+  drops.all(drop => drops.count(other => other.covers_center_of(drop)) == 1)
+}
+
+test "a faint drip isn't hidden by a strong one just after it" {
+  close: List<Drip> = each(
+    [at(1.1, 0.1), at(1.105)],
+    [at(1.03, 0.1), at(1.035, 0.1), at(1.045)],
+    [at(1.1), at(1.1, 0.1), at(1.1)],
+  )
+
+  heard = (List.filled_by(12, beat => at(F64(beat) / 2.0)) + close).sorted_by(drip => drip.time)
+  expect drawn_bars(analysis.analyze(heard).chart).all(bar => shows_every_drop(bar))
 }
 
 test "no bar is drawn over another or off the page" {
