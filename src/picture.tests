@@ -1,7 +1,7 @@
 import ./charts { Mark }
 import ./drips { Drip }
 import ./grid { Division }
-import ./meter { Meter }
+import ./meter { Fit, Meter }
 import ./taps { any_drips, at }
 
 test "each drip is drawn once" (waits: List<u16>, unit: u8, wanted: Meter?) {
@@ -72,12 +72,11 @@ test "each drip is drawn in its own bar, on its own tick" (
   }
 }
 
-// A drop as it's drawn. Its shape reaches 9 from its center, or 17 upward, and a stray's outline
-// adds a little.
-data Drawn { x: F64, y: F64, scale: F64 }
+// A drop as it's drawn. Its tip is less than two radii above its center.
+data Drawn { x: F64, y: F64, radius: F64 }
 
 fn Drawn.covers_center_of(self, other: Drawn) -> Bool {
-  (other.x - @x).abs() < 10.5 * @scale and -18.5 * @scale < other.y - @y < 10.5 * @scale
+  (other.x - @x).abs() < @radius and -2.0 * @radius < other.y - @y < @radius
 }
 
 fn numbers_in(text: Str) -> List<F64> { text.words().filter_map(word => word.to_float()) }
@@ -86,7 +85,9 @@ fn drops_in(bar: Str) -> List<Drawn> {
   bar.lines().filter(line => line.contains("<title>")).map(line => {
     drop = line.split_text("<g class=").last() else panic("a drop is a group")
     center = numbers_in(between(drop, "translate(", ")"))
-    Drawn { x: center[0], y: center[1], scale: numbers_in(between(drop, "scale(", ")"))[0] }
+    scale = numbers_in(between(drop, "scale(", ")"))[0]
+    outline = if drop.starts_with(`"stray"`) { 1.5 } else { 0.0 }
+    Drawn { x: center[0], y: center[1], radius: (9.0 + outline) * scale }
   })
 }
 
@@ -104,6 +105,28 @@ test "a faint drip isn't hidden by a strong one just after it" {
 
   heard = (List.filled_by(12, beat => at(F64(beat) / 2.0)) + close).sorted_by(drip => drip.time)
   expect drawn_bars(analysis.analyze(heard).chart).all(bar => shows_every_drop(bar))
+}
+
+// A drip at any point of a beat, and the splashes that follow it, a few milliseconds apart.
+data Crowd { beat: u8, offset: u8, splashes: List<u8> }
+
+// Charts these among the drips of a tap that has one on every subdivision.
+fn crowded(crowds: [Crowd], meter: Meter, division: Division) -> Chart {
+  beats = List.filled_by(19, beat => beat * 512_000)
+  var heard = List.filled_by(17 * division.parts, i => at(F64(i) * 0.512 / F64(division.parts)))
+  for crowd in crowds.first_items(6) {
+    var time = beats[crowd.beat % 16] + Int(crowd.offset) * 2_000
+    for splash in crowd.splashes.first_items(6) + [0] {
+      heard.push(Drip { time, strength: F64(splash % 3) / 2.0 })
+      time += Int(splash / 3) * 500
+    }
+  }
+
+  chart.lay_out(heard.sorted_by(drip => drip.time), beats, Fit { meter, score: 0, downbeat: 0 })
+}
+
+test "no drop is hidden, however the drips crowd together" (crowds: List<Crowd>, meter: Meter) {
+  for bar in drawn_bars(crowded(crowds, meter, each(Division.all))) { expect shows_every_drop(bar) }
 }
 
 test "no bar is drawn over another or off the page" {
