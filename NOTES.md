@@ -27,7 +27,7 @@
 - One grid serves the whole piece: halves, or else thirds, quarters or sixths if the drips clearly
   use them. "Close" is 1/12 of a beat for halves and thirds, 1/16 for quarters and 1/24 for sixths.
 - Several drips can share a subdivision. The printed chart has room for two in a column, and puts
-  the rest on lines below.
+  the rest on lines below. The SVG stacks drops that would hide one another, and the row grows.
 - A pause of six beats or more is given a beat less, or up to two more, so that the accents after it
   fall on downbeats.
 - The music is in D minor. The bass plays on the downbeat, and on the third beat of four, and chords

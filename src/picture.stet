@@ -1,7 +1,7 @@
 // Draws the rhythm chart as an SVG: the findings, and then the bars, twelve beats to a row.
 import markup
 import ./analysis { Analysis }
-import ./chart { Chart }
+import ./chart { Bar, Chart }
 import ./drips { in_seconds }
 import ./grid { Spot }
 import ./music
@@ -14,17 +14,30 @@ const width = 2 * margin + beats_per_row * beat_width
 const header_height = 310
 const row_height = 148
 
-// These are measured down from the top of a row.
-const stray_line = 44
+// These are measured down from the top of a row, apart from any headroom that it's given.
 const drip_line = 74
 const band_line = 108
+
+// Drops that are this far apart, upward or across, can't hide each other.
+const level_height = 30
+const clearance = 18.0
 
 const style: Html = embed "picture.html"
 
 pub fn svg(analysis: Analysis) -> Text {
   chart = analysis.chart
-  height = header_height + chart.bars.size.ceil_div(bars_per_row(chart)) * row_height + 10
-  bars = List.filled_by(chart.bars.size, index => draw_bar(chart, index))
+  var bars = List<Html>(), bottom = header_height
+  for row in chart.bars.map(bar => levels_in(chart, bar)).chunks(bars_per_row(chart)) {
+    highest = row.flat_map(levels => levels).max() else 0
+    headroom = max(highest - 1, 0) * level_height
+    for levels in row {
+      bars.push(draw_bar(chart, bars.size, levels, bottom + headroom, headroom))
+    }
+
+    bottom += headroom + row_height
+  }
+
+  height = bottom + 10
   page: Html = """
     <svg xmlns="http://www.w3.org/2000/svg" width="{width}" height="{height}" viewBox="0 0 {width} {height}">
     {style}
@@ -94,43 +107,41 @@ fn drop_shape() -> Html {
   "<path d='M0-17C3-10 9-6 9 0A9 9 0 0 1-9 0C-9-6-3-10 0-17Z'/>"
 }
 
-fn draw_bar(chart: Chart, index: Int) -> Html {
+// The bar's panel reaches above `top` by its `headroom`, to hold the row's highest drop.
+fn draw_bar(chart: Chart, index: Int, levels: [Int], top: Int, headroom: Int) -> Html {
   bar = chart.bars[index]
   bar_width = chart.meter.beats * beat_width
-  (row, column) = (index / bars_per_row(chart), index % bars_per_row(chart))
+  column = index % bars_per_row(chart)
   var parts = List<Html>()
   for beat in bar.first_beat..bar.end_beat { parts.push(draw_beat(chart, index, beat)) }
-  for pile in bar.drips.chunks_by(drip => place_of(chart, drip)) {
-    for level, drip in pile {
-      parts.push(draw_drip(chart, drip, F64(level) / F64(max(pile.size - 1, 1))))
-    }
-  }
+  for i, drip in bar.drips { parts.push(draw_drip(chart, drip, levels[i])) }
 
   is_played = music.is_accompanied(chart, index)
   chord = if is_played { music.chord_of(chart, index).title } else { "" }
   name: Text = if chart.bar_number(index) == 0 { "pickup" } else { "{chart.bar_number(index)}" }
   start = in_seconds(chart.beats[bar.first_beat]).to_fixed(2)
   """
-    <g class="bar" transform="translate({column * bar_width} {header_height + row * row_height})">
-    <rect width="{bar_width - 4}" height="{row_height - 14}" rx="6" class="panel"/>
-    <text x="10" y="19" class="small"><tspan class="number">{name}</tspan> · {start} s · {chart.bpm(bar).to_fixed(0)} bpm</text>
-    <text x="{bar_width - 14}" y="19" class="chord end">{chord}</text>
+    <g class="bar" transform="translate({column * bar_width} {top})">
+    <rect width="{bar_width - 4}" height="{headroom + row_height - 14}" y="{-headroom}" rx="6" class="panel"/>
+    <text x="10" y="{19 - headroom}" class="small"><tspan class="number">{name}</tspan> · {start} s · {chart.bpm(bar).to_fixed(0)} bpm</text>
+    <text x="{bar_width - 14}" y="{19 - headroom}" class="chord end">{chord}</text>
     {parts}</g>
 
     """
 }
 
 // Returns how far across its bar a moment is, given the fraction of its beat that has passed.
-fn across(chart: Chart, beat: Int, fraction: F64) -> Text {
+fn across(chart: Chart, beat: Int, fraction: F64) -> F64 {
   // The beats are a little narrower than their share, to leave room for a drop on the first.
-  (18.0 + (F64(chart.count_of(beat)) + fraction) * F64(beat_width - 12)).to_fixed(1)
+  18.0 + (F64(chart.count_of(beat)) + fraction) * F64(beat_width - 12)
 }
 
 fn draw_beat(chart: Chart, index: Int, beat: Int) -> Html {
-  (start, end) = (across(chart, beat, 0.0), across(chart, beat, 1.0))
+  (start, end) = (across(chart, beat, 0.0).to_fixed(1), across(chart, beat, 1.0).to_fixed(1))
   var lines = "M{start} {drip_line}H{end}M{start} {drip_line - 16}v32"
   for part in 1..chart.division.parts {
-    lines.add("M{across(chart, beat, F64(part) / F64(chart.division.parts))} {drip_line - 5}v10")
+    x = across(chart, beat, F64(part) / F64(chart.division.parts))
+    lines.add("M{x.to_fixed(1)} {drip_line - 5}v10")
   }
 
   stroke = draw_stroke(music.stroke_at(chart, index, beat))
@@ -148,24 +159,47 @@ fn draw_stroke(stroke: music.Stroke) -> Html {
   }
 }
 
-// Drips with the same place would hide one another, so they're drawn as a pile.
-fn place_of(chart: Chart, index: Int) -> (Spot, Int?) {
+// A drip is drawn at its subdivision, and a stray where it fell.
+fn drip_across(chart: Chart, index: Int) -> F64 {
   spot = chart.spots[index]
-  (spot, if spot.part is none { chart.drips[index].time } else { none })
-}
-
-// `lift` runs from 0 at the bottom of a pile to 1 at its top.
-fn draw_drip(chart: Chart, index: Int, lift: F64) -> Html {
-  (drip, spot) = (chart.drips[index], chart.spots[index])
   (start, end) = (chart.beats[spot.beat], chart.beats[spot.beat + 1])
-  (kind, fraction, y) = match spot.part {
-    some(part) => ("water", F64(part) / F64(chart.division.parts), F64(drip_line) - 28.0 * lift)
-    none => ("stray", F64(drip.time - start) / F64(end - start), F64(stray_line) - 8.0 * lift)
+  fraction = match spot.part {
+    some(part) => F64(part) / F64(chart.division.parts)
+    none => F64(chart.drips[index].time - start) / F64(end - start)
   }
 
+  across(chart, spot.beat, fraction)
+}
+
+// Returns how far above the line each of a bar's drips is drawn. The first on a subdivision sits on
+// the line, at level 0, and any other drop takes the lowest level above it that has room.
+fn levels_in(chart: Chart, bar: Bar) -> List<Int> {
+  var levels = List<Int>(), last_on_line: Spot? = none
+  var rightmost = List<F64>()  // how far across each level is filled, from level 1 up
+  for drip in bar.drips {
+    spot = chart.spots[drip]
+    if spot.part is not none and last_on_line != spot {
+      last_on_line = spot
+      levels.push(0)
+      continue
+    }
+
+    x = drip_across(chart, drip)
+    free = rightmost.find_where(filled => x - filled >= clearance) else rightmost.size
+    if free == rightmost.size { rightmost.push(x) } else { rightmost[free] = x }
+    levels.push(free + 1)
+  }
+
+  levels
+}
+
+fn draw_drip(chart: Chart, index: Int, level: Int) -> Html {
+  drip = chart.drips[index]
+  kind = if chart.spots[index].part is none { "stray" } else { "water" }
+  (x, y) = (drip_across(chart, index).to_fixed(1), drip_line - level * level_height)
   size = (0.35 + 0.85 * drip.strength).to_fixed(2)
   """
-    <g class="{kind}" transform="translate({across(chart, spot.beat, fraction)} {y.round()}) scale({size})"><title>drip {index + 1} at {in_seconds(drip.time).to_fixed(3)} s</title>{drop_shape()}</g>
+    <g class="{kind}" transform="translate({x} {y}) scale({size})"><title>drip {index + 1} at {in_seconds(drip.time).to_fixed(3)} s</title>{drop_shape()}</g>
 
     """
 }

@@ -28,7 +28,7 @@ test "a drip is drawn on its subdivision, and a stray above where it fell" {
 test "two drips on one beat don't hide each other" {
   picture = svg(analysis.analyze([0.0, 0.0, 0.5, 1.0, 1.5].map(time => at(time))))
   expect picture.contains(`translate(18.0 74) scale(1.20)"><title>drip 1 `)
-  expect picture.contains(`translate(18.0 46) scale(1.20)"><title>drip 2 `)
+  expect picture.contains(`translate(18.0 44) scale(1.20)"><title>drip 2 `)
 }
 
 // Returns what's between the first `start` and the `end` after it.
@@ -129,19 +129,34 @@ test "no drop is hidden, however the drips crowd together" (crowds: List<Crowd>,
   for bar in drawn_bars(crowded(crowds, meter, each(Division.all))) { expect shows_every_drop(bar) }
 }
 
-test "no bar is drawn over another or off the page" {
-  found = analysis.analyze(List.filled_by(each(12, 13, 37), beat => at(F64(beat))), each(Meter.all))
-  picture = svg(found)
+// A bar's panel holds its drops, or the next panel could be painted over them.
+fn expect_bars_apart(chart: Chart) {
+  picture = svg(Analysis { ..charts.scored(0, 0, 0), chart })
   page_height = between(picture, `height="`, `"`).to_int() else panic("there's no height")
   var previous = (0, 0, 0)
-  for bar in drawn_bars(found.chart) {
+  for bar in drawn_bars(chart) {
     corner = between(bar, "translate(", ")").words().filter_map(word => word.to_int())
-    size = [`width="`, `height="`].filter_map(name => between(bar, name, `"`).to_int())
-    (left, top, right, bottom) = (corner[0], corner[1], corner[0] + size[0], corner[1] + size[1])
+    [wide, high, y] = [`width="`, `height="`, ` y="`].filter_map(
+      name => between(bar, name, `"`).to_int()
+    ) else panic("a bar has no panel")
+    (left, top, right, bottom) = (corner[0], corner[1] + y, corner[0] + wide, corner[1] + y + high)
     expect top >= previous.2 or (top == previous.1 and left >= previous.0)
-    expect left >= 0 and margin + right <= width and bottom <= page_height
+    expect left >= 0 and margin + right <= width and header_height <= top and bottom <= page_height
+    for drop in drops_in(bar) {
+      expect 0.0 < drop.x < F64(wide) and F64(y + 30) < drop.y < F64(y + high)
+    }
+
     previous = (right, top, bottom)
   }
+}
+
+test "no bar is drawn over another or off the page" {
+  found = analysis.analyze(List.filled_by(each(12, 13, 37), beat => at(F64(beat))), each(Meter.all))
+  expect_bars_apart(found.chart)
+}
+
+test "a row grows to hold its crowds" (crowds: List<Crowd>, meter: Meter) {
+  expect_bars_apart(crowded(crowds, meter, :halves))
 }
 
 test "the band is drawn on the beats that it plays" (marks: List<Mark>, meter: Meter, pickup: u8) {
