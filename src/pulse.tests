@@ -49,6 +49,10 @@ test "a sloppy tap isn't heard at half its speed" {
   expect finds_true_beats(tap, each(0, 1, 2, 3))
 }
 
+test "a slow tap is followed even if it sputters as it's turned on" {
+  expect finds_true_beats(Tap { first_period: 10.0, last_period: 13.0, sputters: 9 }, 1)
+}
+
 test "lists each tempo once, best first" {
   tempos = find(Tap { last_period: 0.5, jitter: 0.0 }.record(1).drips).tempos
   expect tempos[0].bpm == 120.0

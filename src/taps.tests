@@ -11,6 +11,7 @@ pub data Tap {
   missing: F64 = 0.0,   // the chance that a weak beat has no drip
   halves: F64 = 0.0,    // the chance of a drip halfway through a beat
   strays: F64 = 0.0,    // the chance of a drip anywhere in a beat
+  sputters: Int = 0,    // how many quick drips come in the second before the first beat
 }
 
 pub data Recording { drips: List<Drip>, beats: List<Int> }
@@ -21,6 +22,7 @@ pub fn at(seconds: F64, strength: F64 = 1.0) -> Drip {
 
 pub fn Tap.record(self, seed: u64) -> Recording {
   var rng = random.new(seed), heard = List<Drip>(), beats = List<Int>(), time = 1.0
+  for i in 0..@sputters { heard.push(at(F64(i) / F64(@sputters), 0.3)) }
   for beat in 0..@beat_count {
     period = @first_period * (@last_period / @first_period).pow(F64(beat) / F64(@beat_count))
     count = beat % @accents.size
