@@ -2,10 +2,10 @@ import ./drips { second }
 import ./taps { Tap, at }
 
 // Whether the beats are the true ones, to a fifth of a beat, with none added or left out.
-fn finds_true_beats(tap: Tap, seed: u64) -> Bool {
+fn finds_true_beats(tap: Tap, seed: u64, from_beat: Int = 0) -> Bool {
   recording = tap.record(seed)
   beats = find(recording.drips).beats
-  truth = recording.beats
+  truth = recording.beats[from_beat..]
   offset = beats.find_min_by(time => (time - truth[0]).abs()) else return false
 
   // The last two beats may have no drips.
@@ -51,6 +51,17 @@ test "a sloppy tap isn't heard at half its speed" {
 
 test "a slow tap is followed even if it sputters as it's turned on" {
   expect finds_true_beats(Tap { first_period: 10.0, last_period: 13.0, sputters: 9 }, 1)
+}
+
+// Returns a slowing tap whose first beat lasts from half a second to about a minute.
+fn tap_at(pace: u8) -> Tap {
+  period = 0.5 * (F64(pace) / 37.0).exp2()
+  Tap { first_period: period, last_period: 1.3 * period, jitter: 0.01 }
+}
+
+test "how a tap starts doesn't hide its pulse, at any pace" (pace: u8, sputters: u8, seed: u64) {
+  // The sputters run right up to the first beat, so one of them may fairly be heard in its place.
+  expect finds_true_beats(Tap { ..tap_at(pace), sputters: sputters % 13 }, seed, from_beat: 1)
 }
 
 test "lists each tempo once, best first" {

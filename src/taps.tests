@@ -29,7 +29,7 @@ pub fn Tap.record(self, seed: u64) -> Recording {
     beats.push(at(time).time)
     if count == 0 or not rng.chance(@missing) {
       strength = @accents[count] * (0.85 + 0.15 * rng.float())
-      heard.push(at(time + period * @jitter * rng.normal(), strength))
+      heard.push(at(max(time + period * @jitter * rng.normal(), 0.0), strength))
     }
 
     if rng.chance(@halves) {
