@@ -20,7 +20,7 @@ pub fn find(drips: [Drip]) -> Pulse {
   if drips.size < 2 { fail NoPulse {} }
   onsets = tracker.onsets(drips)
   var tempos = List<Tempo>(), best: (F64, Beats)? = none
-  for period in starting_periods(onsets[0]) {
+  for period in starting_periods(onsets) {
     track = tracker.follow(onsets, period)
     if track.landings.size < 2 { continue }
     beats = lay_beats(track.landings, drips[0].time, drips[drips.size - 1].time)
@@ -36,8 +36,13 @@ pub fn find(drips: [Drip]) -> Pulse {
 }
 
 // These are close enough together that the tracker finds any tempo between two of them.
-fn starting_periods(first: Onset) -> List<F64> {
-  slowest = (first.usual_gap * 1.3).clamp(2.0, tracker.longest_period)
+// The first few drips may be quicker than the tap itself, so they don't set the slowest alone.
+fn starting_periods(onsets: [Onset]) -> List<F64> {
+  gaps = onsets.map(onset => onset.usual_gap)
+  slowest = (max(gaps[0], gaps.sorted_by(gap => gap)[gaps.size / 2]) * 1.3).clamp(
+    2.0,
+    tracker.longest_period,
+  )
   var periods = List<F64>(), period = 0.2
   while period <= slowest {
     periods.push(period)
