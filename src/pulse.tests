@@ -64,6 +64,10 @@ test "how a tap starts doesn't hide its pulse, at any pace" (pace: u8, sputters:
   expect finds_true_beats(Tap { ..tap_at(pace), sputters: sputters % 13 }, seed, from_beat: 1)
 }
 
+test "a slow tap is followed even if each drip splashes twice" {
+  expect finds_true_beats(Tap { first_period: 3.0, last_period: 4.0, splashes: 2 }, 1)
+}
+
 test "lists each tempo once, best first" {
   tempos = find(Tap { last_period: 0.5, jitter: 0.0 }.record(1).drips).tempos
   expect tempos[0].bpm == 120.0

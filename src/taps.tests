@@ -12,6 +12,7 @@ pub data Tap {
   halves: F64 = 0.0,    // the chance of a drip halfway through a beat
   strays: F64 = 0.0,    // the chance of a drip anywhere in a beat
   sputters: Int = 0,    // how many quick drips come in the second before the first beat
+  splashes: Int = 0,    // how many faint drips follow each beat's, 7 ms apart
 }
 
 pub data Recording { drips: List<Drip>, beats: List<Int> }
@@ -29,7 +30,9 @@ pub fn Tap.record(self, seed: u64) -> Recording {
     beats.push(at(time).time)
     if count == 0 or not rng.chance(@missing) {
       strength = @accents[count] * (0.85 + 0.15 * rng.float())
-      heard.push(at(max(time + period * @jitter * rng.normal(), 0.0), strength))
+      fell = max(time + period * @jitter * rng.normal(), 0.0)
+      heard.push(at(fell, strength))
+      for i in 1..=@splashes { heard.push(at(fell + 0.007 * F64(i), 0.1)) }
     }
 
     if rng.chance(@halves) {
