@@ -68,6 +68,10 @@ test "a slow tap is followed even if each drip splashes twice" {
   expect finds_true_beats(Tap { first_period: 3.0, last_period: 4.0, splashes: 2 }, 1)
 }
 
+test "quick splashes don't change a tap's beats, at any pace" (pace: u8, splashes: u8, seed: u64) {
+  expect finds_true_beats(Tap { ..tap_at(pace), splashes: splashes % 6 }, seed)
+}
+
 test "lists each tempo once, best first" {
   tempos = find(Tap { last_period: 0.5, jitter: 0.0 }.record(1).drips).tempos
   expect tempos[0].bpm == 120.0
