@@ -132,3 +132,8 @@ test "drips that fall at random aren't passed off as a pulse" {
 
 expect tempo_sentence(analysis.analyze([at(0.0), at(1.0)]))
   == "The pulse starts at 60 bpm and ends at 60."
+
+test "a very slow pulse isn't said to be 0 bpm" {
+  heard = List.filled_by(6, beat => at(F64(beat) * 150.0))
+  expect tempo_sentence(analysis.analyze(heard)) == "The pulse starts at 0.40 bpm and ends at 0.40."
+}
