@@ -70,3 +70,24 @@ pub fn scored(twos: Score, threes: Score, fours: Score) -> Analysis {
   charted = chart.lay_out([at(0.0)], [0, 1_000_000], verdict.best)
   Analysis { tempos: [Tempo { bpm: 60.0, score: 3.0 }], fits, verdict, chart: charted }
 }
+
+// Three bars of two beats, each with beats half as long again as the bar before. Returns them with
+// their tempos, which are from 0.1 to 400 bpm according to the pace.
+pub fn slowing(pace: u8) -> (Analysis, List<F64>) {
+  first = 0.15 * (F64(pace) / 23.7).exp2()
+  beats = [0.0, 1.0, 2.0, 3.5, 5.0, 7.25, 9.5].map(firsts => at(firsts * first).time)
+  heard = beats[..6].map(time => Drip { time, strength: 1.0 })
+  bpms = [1.0, 1.5, 2.25].map(firsts => 60.0 / (firsts * first))
+  found = Analysis {
+    ..scored(0, 0, 0),
+    tempos: bpms.map(bpm => Tempo { bpm, score: 3.0 }),
+    chart: chart.lay_out(heard, beats, Fit { meter: :two, score: 0, downbeat: 0 }),
+  }
+
+  (found, bpms)
+}
+
+// Whether a tempo is written to two figures or more, and to the nearest whole number or better.
+pub fn is_written_as(bpm: F64, written: Str) -> Bool {
+  written.to_float() is some(read) and (read - bpm).abs() <= min(bpm * 0.051, 0.51)
+}

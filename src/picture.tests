@@ -159,6 +159,13 @@ test "a row grows to hold its crowds" (crowds: List<Crowd>, meter: Meter) {
   expect_bars_apart(crowded(crowds, meter, :halves))
 }
 
+test "each bar's tempo can be read back, at any pace" (pace: u8) {
+  (found, bpms) = charts.slowing(pace)
+  for i, bar in drawn_bars(found.chart) {
+    expect charts.is_written_as(bpms[i], between(bar, " s · ", " bpm"))
+  }
+}
+
 test "the band is drawn on the beats that it plays" (marks: List<Mark>, meter: Meter, pickup: u8) {
   chart = charts.sample(marks, meter, pickup, :halves).chart
   notes = music.accompaniment(chart)

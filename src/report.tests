@@ -137,3 +137,16 @@ test "a very slow pulse isn't said to be 0 bpm" {
   heard = List.filled_by(6, beat => at(F64(beat) * 150.0))
   expect tempo_sentence(analysis.analyze(heard)) == "The pulse starts at 0.40 bpm and ends at 0.40."
 }
+
+test "every tempo in the report can be read back, at any pace" (pace: u8) {
+  (found, bpms) = charts.slowing(pace)
+  lines = text(found).lines().map(line => line.words().map(word => copy word))
+  expect charts.is_written_as(bpms[0], lines[1][4])
+  expect charts.is_written_as(bpms[2], lines[1][9].trim_suffix("."))
+  for i, bpm in bpms {
+    expect charts.is_written_as(bpm, lines[3][2 + 3 * i])
+    expect charts.is_written_as(bpm, lines[7 + i][2])
+  }
+
+  expect chart_lines(found.chart).all(line => line.find('|') == 19)
+}
