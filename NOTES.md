@@ -19,7 +19,7 @@
 
 ## Other rules
 - A beat lasts from 0.15 seconds to 10 minutes. Of two tempos that fit alike, the one nearer 100 bpm
-  wins. A tempo is listed by its median.
+  wins. A tempo is listed by its median, with decimals below 10 bpm.
 - A beat that a drip was matched to starts exactly with that drip. The first beat may start before 0.
 - If the best tempo scores under 1, the report says that there's no clear pulse, and goes on with it.
 - The meter comes from the strengths of the drips on the beats, and from beats that have none. A tie

@@ -123,7 +123,7 @@ fn draw_bar(chart: Chart, index: Int, levels: [Int], top: Int, headroom: Int) ->
   """
     <g class="bar" transform="translate({column * bar_width} {top})">
     <rect width="{bar_width - 4}" height="{headroom + row_height - 14}" y="{-headroom}" rx="6" class="panel"/>
-    <text x="10" y="{19 - headroom}" class="small"><tspan class="number">{name}</tspan> · {start} s · {chart.bpm(bar).to_fixed(0)} bpm</text>
+    <text x="10" y="{19 - headroom}" class="small"><tspan class="number">{name}</tspan> · {start} s · {report.bpm_text(chart.bpm(bar))} bpm</text>
     <text x="{bar_width - 14}" y="{19 - headroom}" class="chord end">{chord}</text>
     {parts}</g>
 

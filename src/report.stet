@@ -5,7 +5,7 @@ import ./drips { in_seconds }
 
 pub fn text(analysis: Analysis) -> Text {
   tempos = analysis.tempos.first_items(3)
-    .map(tempo => "{tempo.bpm.to_fixed(0)} bpm ({tempo.score.to_fixed(1)})")
+    .map(tempo => "{bpm_text(tempo.bpm)} bpm ({tempo.score.to_fixed(1)})")
   meters = analysis.fits.sorted_by(fit => -fit.score).map(fit => "{fit.meter.title} ({fit.score})")
   lines: List<Text> = [
     drips_sentence(analysis.chart),
@@ -17,6 +17,11 @@ pub fn text(analysis: Analysis) -> Text {
   ]
 
   (lines + chart_lines(analysis.chart)).join("\n") + "\n"
+}
+
+// A slow tempo needs decimals to keep two figures. They still fit in four columns.
+pub fn bpm_text(bpm: F64) -> Text {
+  bpm.to_fixed(if bpm < 1.0 { 2 } else if bpm < 10.0 { 1 } else { 0 })
 }
 
 pub fn drips_sentence(chart: Chart) -> Text {
@@ -38,7 +43,7 @@ pub fn tempo_sentence(analysis: Analysis) -> Text {
     "The pulse"
   }
 
-  "{pulse} starts at {first.to_fixed(0)} bpm and ends at {last.to_fixed(0)}."
+  "{pulse} starts at {bpm_text(first)} bpm and ends at {bpm_text(last)}."
 }
 
 pub fn meter_sentence(analysis: Analysis) -> Text {
@@ -68,7 +73,7 @@ fn chart_lines(chart: Chart) -> List<Text> {
   for index, bar in chart.bars {
     start = in_seconds(chart.beats[bar.first_beat]).to_fixed(2)
     number = "{chart.bar_number(index)}".pad_start(number_width)
-    bpm = chart.bpm(bar).to_fixed(0)
+    bpm = bpm_text(chart.bpm(bar))
     layers = split_crowded(cells(chart, bar, average))
     lines.push(row(number, start, bpm, layers[0], strays(chart, bar)))
     for layer in layers[1..] { lines.push(row(" ".repeat(number_width), "", "", layer, "")) }
