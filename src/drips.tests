@@ -11,6 +11,14 @@ test "a spreadsheet's export, comments and a missing strength are read" {
     == [Drip { time: 1_000_000, strength: 0.5 }, Drip { time: 2_000_000, strength: 1.0 }]
 }
 
+test "a spreadsheet's empty cell is a strength that's left out" {
+  expect parse("1,0.5\n2,\n") == parse("1,0.5\n2\n")
+}
+
+test "a line with numbers isn't passed over as a heading" {
+  expect parse("time 0.5 9\n1 4\n2 4") fails BadLine { number: 1, mistake: :wrong_fields }
+}
+
 expect parse("") == []
 expect parse("46800 0") == [Drip { time: latest_time, strength: 1.0 }]
 expect parse("1 1\n\n1 2 3") fails BadLine { number: 3, mistake: :wrong_fields }
