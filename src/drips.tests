@@ -37,6 +37,29 @@ test "every time that's written is read back to the microsecond" (times: List<Ti
   expect parse(text).map(drip => drip.time) == times.sorted()
 }
 
+test "a list reads alike however its fields are set apart" (rows: List<(Time, u8?)>) {
+  (between, after) = each((" ", ""), ("\t", " # a, b"), (",", ""), (" , ", "\r"), (",", "#"))
+  var plain = "", spaced = ""
+  for (time, strength) in rows {
+    plain.add("{in_seconds(time)} {strength else 1}\n")
+    spaced.add("{in_seconds(time)}{between}{strength.map(given => "{given}") else ""}{after}\n")
+  }
+
+  expect parse(spaced) == parse(plain)
+}
+
+type Field = heading | label | number
+
+test "every line with a number is a drip, or else the list is refused" (lines: List<List<Field>>) {
+  between = each(" ", ",")
+  written = lines.first_items(3).map(fields => {
+    fields.first_items(3).map(field => ["Time", "strength", "1.5"][Int(field)]).join(between)
+  })
+
+  read = parse(written.join("\n")) catch BadLine { .. } { return }
+  expect read.size == written.count(line => line.contains("1.5"))
+}
+
 // The proof that no note is silent takes this for granted.
 test "strengths on any scale come out from 0 to 1" (strengths: List<F64>) {
   text = strengths.filter(each => each.is_finite()).map(each => "1 {each.abs()}\n").join("")
