@@ -47,11 +47,13 @@ fn split_fields(line: Str) -> List<Str> {
 }
 
 // A spreadsheet's export begins with a row such as "time,strength".
-fn is_heading(fields: [Str]) -> Bool { fields[0].lower_ascii().starts_with("time") }
+fn is_heading(fields: [Str]) -> Bool {
+  fields[0].lower_ascii().starts_with("time") and fields.all(field => field.to_float() is none)
+}
 
 fn parse_drip(fields: [Str]) -> Drip {
   match fields {
-    [time] => Drip { time: parse_time(time), strength: 1.0 }
+    [time] | [time, ""] => Drip { time: parse_time(time), strength: 1.0 }
     [time, strength] => Drip { time: parse_time(time), strength: parse_strength(strength) }
     else => fail Mistake.wrong_fields
   }
