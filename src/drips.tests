@@ -60,6 +60,13 @@ test "every line with a number is a drip, or else the list is refused" (lines: L
   expect read.size == written.count(line => line.contains("1.5"))
 }
 
+test "13 hours of drips, ten to a second, are all read" {
+  set_time_limit(120s)
+  times = List.filled_by(468_001, tenths => tenths * 100_000)
+  text = times.map(time => "{time / second}.{time % second / 100_000} 1\n").join("")
+  expect parse(text).map(drip => drip.time) == times
+}
+
 // The proof that no note is silent takes this for granted.
 test "strengths on any scale come out from 0 to 1" (strengths: List<F64>) {
   text = strengths.filter(each => each.is_finite()).map(each => "1 {each.abs()}\n").join("")

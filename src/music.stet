@@ -99,6 +99,9 @@ pub fn drip_notes(chart: Chart) -> List<Note> {
       and result[i].voice is :drip | :stray
   }
 
+  // What's heard as a stray is what the chart marks as one.
+  claim every i, note in result { (note.voice == :stray) == (chart.spots[i].part is none) }
+
   claim if have_strengths_in_range(chart) {
     every note in result { note.loudness >= 0.25 }
   }

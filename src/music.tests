@@ -1,4 +1,5 @@
 import ./analysis
+import ./charts { Mark }
 import ./taps { Tap, at }
 
 fn strokes(chart: Chart, index: Int) -> List<Stroke> {
@@ -48,4 +49,24 @@ test "the band doesn't play on a beat that starts before the sound does" {
   expect strokes(one_bar, 0) == [:rest, :ending]
   two_bars = chart.lay_out([at(0.0)], List.filled_by(5, beat => beat * second - 500_000), fit)
   expect strokes(two_bars, 0) == [:rest, :chord, :chord]
+}
+
+test "a drip rings on a note of its bar's chord" (marks: List<Mark>, meter: Meter, pickup: u8) {
+  charted = charts.sample(marks, meter, pickup, :halves).chart
+  notes = drip_notes(charted)
+  for index, bar in charted.bars {
+    upper = chord_of(charted, index).upper
+    for drip in bar.drips {
+      expect upper.any(pitch => (notes[drip].pitch - pitch) % 12 == 0)
+    }
+  }
+}
+
+test "a stronger drip is lower and louder" {
+  heard = List.filled_by(5, i => at(F64(i) / 2.0, F64(i) / 4.0))
+  fit = meter.Fit { meter: :three, score: 100, downbeat: 0 }
+  notes = drip_notes(chart.lay_out(heard, List.filled_by(4, beat => beat * second), fit))
+  for i in 1..5 {
+    expect notes[i].pitch < notes[i - 1].pitch and notes[i].loudness > notes[i - 1].loudness
+  }
 }

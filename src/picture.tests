@@ -166,6 +166,33 @@ test "each bar's tempo can be read back, at any pace" (pace: u8) {
   }
 }
 
+test "a bar is labeled with its start, and with its chord if the band plays" {
+  bars = drawn_bars(analysis.analyze(List.filled_by(24, beat => at(F64(beat) + 0.25))).chart)
+  for i, chord in ["", "Gm", "C", "F", "Bb", "Gm", "A7", "Dm"] {
+    expect between(bars[i], "</tspan> · ", " s") == "{3 * i}.25"
+    expect between(bars[i], `class="chord end">`, "<") == chord
+  }
+}
+
+test "the tempo curve gives each bar's tempo on its axis" (pace: u8) {
+  (found, bpms) = charts.slowing(pace)
+  picture = svg(found)
+  axis = pieces_from(picture, `class="small end">`).filter_map(end => end.cut('<').0.to_float())
+  points = between(picture, `points="`, `"`).replace(",", " ")
+  for i, point in numbers_in(points).chunks(2) {
+    expect (point[1] - 12.0 - 100.0 * (axis[0] - bpms[i]) / (axis[0] - axis[1])).abs() < 0.1
+  }
+
+  expect numbers_in(points).size == 6
+}
+
+test "the faintest drop can be seen, and a stronger one is larger" {
+  heard = [at(0.0, 0.0), at(0.5, 0.5), at(1.0, 1.0)]
+  fit = Fit { meter: :two, score: 0, downbeat: 0 }
+  drops = drops_in(drawn_bars(chart.lay_out(heard, [0, 1_000_000, 2_000_000], fit))[0])
+  expect 3.0 <= drops[0].radius < drops[1].radius < drops[2].radius
+}
+
 test "the band is drawn on the beats that it plays" (marks: List<Mark>, meter: Meter, pickup: u8) {
   chart = charts.sample(marks, meter, pickup, :halves).chart
   notes = music.accompaniment(chart)
