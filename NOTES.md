@@ -2,11 +2,19 @@
 
 ## Open questions
 - SPEC.md gives no input format. A line holds a time in seconds and a strength. Strengths in
-  decibels would be negative, and are refused.
+  decibels would be negative, and are refused. A line with just a time and a decimal comma, such as
+  `1,5`, is read as a time of 1 and a strength of 5. Should commas need a heading, to rule that out?
 - SPEC.md doesn't say how close "nearly alike" is. Meters score from 0 to 100, and any that is
   within 8 points of the best is reported with it.
 - SPEC.md speaks of "a changing pulse and meter", but also gives every full bar the same number of
   beats. So the pulse changes, and one meter holds for the whole piece.
+- SPEC.md's beat "drifts". Should it also jump? If the beat suddenly gets about 70% longer, or 40%
+  across a pause, the quicker drips are heard as subdivisions of the slower beat.
+- SPEC.md doesn't say when drips are one splash. Several within 37.5 ms of one another don't upset
+  the pulse. Two or more that are further apart, after every drip, can be taken for a fast pulse.
+  The alternative is to set the splash's length with an option.
+- Should a slow pulse be as clear as a quick one? Its score is marked down, so ten even drips that
+  are 20 to 40 seconds apart usually have "no clear pulse", though their beats are found.
 
 ## Rules that must always hold
 1. Every drip sounds at the time that I noted. Finding a beat never moves one.
@@ -18,8 +26,11 @@
 7. My list of drips is never overwritten.
 
 ## Other rules
-- A beat lasts from 0.15 seconds to 10 minutes. Of two tempos that fit alike, the one nearer 100 bpm
-  wins. A tempo is listed by its median, with decimals below 10 bpm.
+- The pulse that's followed has beats of 0.15 seconds to 10 minutes. A single beat can fall outside
+  that, to meet its drip or to fit a pause.
+- A tempo is marked down for its distance from 100 bpm, and more steeply if it's fast. So a steady
+  tap of over about 200 drips a minute is heard as subdivisions, even if its accents are in threes.
+- A tempo is listed by its median, with decimals below 10 bpm.
 - A beat that a drip was matched to starts exactly with that drip. The first beat may start before 0.
 - If the best tempo scores under 1, the report says that there's no clear pulse, and goes on with it.
 - The meter comes from the strengths of the drips on the beats, and from beats that have none. A tie
