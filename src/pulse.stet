@@ -39,10 +39,8 @@ pub fn find(drips: [Drip]) -> Pulse {
 // The first few drips may be quicker than the tap itself, so they don't set the slowest alone.
 fn starting_periods(onsets: [Onset]) -> List<F64> {
   gaps = onsets.map(onset => onset.usual_gap)
-  slowest = (max(gaps[0], gaps.sorted_by(gap => gap)[gaps.size / 2]) * 1.3).clamp(
-    2.0,
-    tracker.longest_period,
-  )
+  median = gaps.sorted_by(gap => gap)[gaps.size / 2]
+  slowest = (max(gaps[0], median) * 1.3).clamp(2.0, tracker.longest_period)
   var periods = List<F64>(), period = 0.2
   while period <= slowest {
     periods.push(period)
