@@ -14,7 +14,7 @@
   the pulse. Two or more that are further apart, after every drip, can be taken for a fast pulse.
   The alternative is to set the splash's length with an option.
 - Should a slow pulse be as clear as a quick one? Its score is marked down, so ten even drips that
-  are 20 to 40 seconds apart usually have "no clear pulse", though their beats are found.
+  are 20 to 40 seconds apart usually have "no clear pulse", even when their beats are found.
 
 ## Rules that must always hold
 1. Every drip sounds at the time that I noted. Finding a beat never moves one.
