@@ -58,6 +58,16 @@ test "says what's wrong with the input" with scenarios {
   })
 }
 
+test "times with decimal commas are refused, and nothing is saved" with scenarios {
+  list = "# kitchen tap, take no. 2\n1\n1,5\n2\n2,5\n3\n3,5\n4\n4,5\n"
+  advice = "write decimal points, or add the heading `time,strength`"
+  with_tool(() => {
+    write_file("tap.txt", list)
+    expect run_command("tap.txt") == refusal(1, "line 3: this could be one number or two: {advice}")
+    expect read_file_bytes("waltz.wav") is none and read_file_bytes("waltz.svg") is none
+  })
+}
+
 test "every drip is heard at its time in the saved sound" with scenarios {
   with_tool(() => {
     expect run_command("tap.txt").exit_code == 0
