@@ -48,6 +48,38 @@ test "a list reads alike however its fields are set apart" (rows: List<(Time, u8
   expect parse(spaced) == parse(plain)
 }
 
+type Notation = short | fixed | signed | scientific
+
+fn with_decimal_comma(time: Time, notation: Notation) -> Text {
+  fixed = "{time / second},{(time % second).zero_pad(6)}"
+  match notation {
+    :short => if time % second == 0 { "{time / second}" } else { fixed }
+    :fixed => fixed
+    :signed => "+{fixed}"
+    :scientific => "{time / second / 10},{(time % (10 * second)).zero_pad(7)}E+01"
+  }
+}
+
+fn refused_line(text: Str) -> Int? {
+  _ = parse(text) catch bad { return bad.number }
+  none
+}
+
+test "a column of times is read as it was meant, or refused at its first comma" (
+  times: List<Time>,
+) {
+  notation = each(Notation.all)
+  heading = each("", "\u{feff}Time", "time in sec.", "time # and, later, strength", "# 1.5,2")
+  (before, after) = each(("", ""), (" \t", " \r"), ("", " # no. 2, faint"))
+  written = times.map(time => with_decimal_comma(time, notation))
+  text = "{heading}\n" + written.map(time => "{before}{time}{after}\n").join("")
+  if written.find_where(time => time.has(',')) is some(index) {
+    expect refused_line(text) == index + 2
+  } else {
+    expect parse(text).map(drip => drip.time) == times.sorted()
+  }
+}
+
 type Field = heading | label | number
 
 test "every line with a number is a drip, or else the list is refused" (lines: List<List<Field>>) {
