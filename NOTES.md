@@ -1,9 +1,9 @@
 # Notes
 
 ## Open questions
-- SPEC.md gives no input format. A line holds a time in seconds and a strength. Strengths in
-  decibels would be negative, and are refused. A line with just a time and a decimal comma, such as
-  `1,5`, is read as a time of 1 and a strength of 5. Should commas need a heading, to rule that out?
+- Rule 8 rests on two signs that a list's commas part its fields, and either could mislead. A point
+  might mark thousands, as in `1.000,5`, and a single column's heading might have a comma, as in
+  `time, in seconds`. Both lists are read as times and strengths. Should they be refused too?
 - SPEC.md doesn't say how close "nearly alike" is. Meters score from 0 to 100, and any that is
   within 8 points of the best is reported with it.
 - SPEC.md speaks of "a changing pulse and meter", but also gives every full bar the same number of
@@ -24,8 +24,11 @@
 5. When two meters score nearly alike, I'm told of both.
 6. The bass and chords keep to the drips' beat as it drifts.
 7. My list of drips is never overwritten.
+8. A list that could be just times with decimal commas is never read as times and strengths.
 
 ## Other rules
+- If every drip's line could be just a time, a comma in a form such as `1,5E+00` or `+1,5` is refused
+  as `1,5` is. Any other bad line is reported before a doubtful comma.
 - The pulse that's followed has beats of 0.15 seconds to 10 minutes. A single beat can fall outside
   that, to meet its drip or to fit a pause.
 - A tempo is marked down for its distance from 100 bpm, and more steeply if it's fast. So a steady

@@ -45,7 +45,9 @@ test "a list reads alike however its fields are set apart" (rows: List<(Time, u8
     spaced.add("{in_seconds(time)}{between}{strength.map(given => "{given}") else ""}{after}\n")
   }
 
-  expect parse(spaced) == parse(plain)
+  // Without a decimal point, it takes a heading to show that a comma isn't one.
+  heading = if plain.has('.') { "" } else { "time{between}strength\n" }
+  expect parse("{heading}{spaced}") == parse(plain)
 }
 
 type Notation = short | fixed | signed | scientific
@@ -78,6 +80,23 @@ test "a column of times is read as it was meant, or refused at its first comma" 
   } else {
     expect parse(text).map(drip => drip.time) == times.sorted()
   }
+}
+
+test "one doubtful comma is enough, whatever the other lines are" {
+  other = each("1 9", "1, 9", "1,", "1,9e0", "1 9 # 0.5")
+  list = "time strength\n{other}\n2,5\n3,5"
+  expect parse(list) fails BadLine { number: 3, mistake: :doubtful_comma }
+}
+
+test "a heading with a comma, or a decimal point on any drip's line, settles the commas" {
+  list = each("time,strength\n1,8\n2,4", "1.0,8\n2,4", "1,8\n2,4.0", "1,8\n2. 4")
+  expect parse(list)
+    == [Drip { time: 1_000_000, strength: 1.0 }, Drip { time: 2_000_000, strength: 0.5 }]
+}
+
+test "a comma that can't be a decimal one needs no heading" {
+  expect parse(each("1, 8\n2 ,4", "1 8\n2,4e0")) == parse("1 8\n2 4")
+  expect parse("1,\n2,") == parse("1\n2")
 }
 
 type Field = heading | label | number

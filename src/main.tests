@@ -68,6 +68,36 @@ test "times with decimal commas are refused, and nothing is saved" with scenario
   })
 }
 
+test "commas part the fields if there's a heading or a decimal point" with scenarios {
+  with_tool(() => {
+    expect run_command("-", input: "time,strength\n1,9\n2,4\n3,5\n4,9\n5,4\n6,5\n").stdout == """
+      6 drips: 6 on beats or their halves, and 0 stray.
+      The pulse starts at 60 bpm and ends at 60.
+      The beats group in threes.
+      Tempos weighed: 60 bpm (3.8), 120 bpm (2.1), 30 bpm (1.8)
+      Meters weighed: threes (96), fours (21), twos (0)
+
+       bar    start  bpm | 1 & 2 & 3 & | strays
+         1     1.00   60 | O . o . o . |
+         2     4.00   60 | O . o . o . |
+
+      """
+
+    expect run_command("-", input: "1,9\n1.5,4\n2,5\n2.5,9\n3,4\n3.5,5\n").stdout == """
+      6 drips: 6 on beats or their halves, and 0 stray.
+      The pulse starts at 120 bpm and ends at 120.
+      The beats group in threes.
+      Tempos weighed: 120 bpm (3.9), 60 bpm (2.0), 240 bpm (0.8)
+      Meters weighed: threes (96), fours (21), twos (0)
+
+       bar    start  bpm | 1 & 2 & 3 & | strays
+         1     1.00  120 | O . o . o . |
+         2     2.50  120 | O . o . o . |
+
+      """
+  })
+}
+
 test "every drip is heard at its time in the saved sound" with scenarios {
   with_tool(() => {
     expect run_command("tap.txt").exit_code == 0
