@@ -227,3 +227,42 @@ test "the sound and the chart go where they're sent, but not to one file" with s
       == refusal(2, "the sound and the chart need different files")
   })
 }
+
+// Returns the list of a tap in threes, with two faint splashes at these delays after each drip.
+fn splashing(times: [F64], first: F64, second: F64) -> Text {
+  var list = ""
+  for i, time in times {
+    list.add("{time} {[9, 4, 5][i % 3]}\n")
+    list.add("{(time + first).to_fixed(2)} 2\n{(time + second).to_fixed(2)} 1\n")
+  }
+
+  list
+}
+
+test "--splash keeps splashes from hiding a slow tap" with scenarios {
+  times = [1.0, 4.0, 7.05, 10.15, 13.3, 16.5, 19.75, 23.05, 26.4, 29.8, 33.25, 36.75]
+  expected = """
+    36 drips: 36 on beats or their halves, and 0 stray.
+    Splashes left out of the pulse: 24.
+    The pulse starts at 20 bpm and ends at 17.
+    The beats group in threes.
+    Tempos weighed: 18 bpm (3.8), 37 bpm (2.0), 28 bpm (0.4)
+    Meters weighed: threes (96), twos (0), fours (0)
+
+     bar    start  bpm | 1 & 2 & 3 & | strays
+       1     1.00   20 | Oo. oo. oo. |
+                       | o   o   o   |
+       2    10.15   19 | Oo. oo. oo. |
+                       | o   o   o   |
+       3    19.75   18 | Oo. oo. oo. |
+                       | o   o   o   |
+       4    29.80   17 | Oo. oo. oo. |
+                       | o   o   o   |
+
+    """
+
+  with_tool(() => {
+    write_file("tap.txt", splashing(times, 0.1, 0.18))
+    expect run_command("tap.txt --splash 0.3") == CommandResult { stdout: expected }
+  })
+}
