@@ -8,8 +8,9 @@ pub const latest_time = 13 * 3600 * second
 
 pub type Time = Int where 0 <= it <= latest_time
 
-// The strength runs from 0 to 1, where 1 is the strongest drip in the list.
-pub data Drip { time: Time, strength: F64 }
+// The strength runs from 0 to 1, where 1 is the strongest drip in the list. A splash is heard
+// and charted like any other drip, but has no say in the pulse.
+pub data Drip { time: Time, strength: F64, is_splash: Bool = false }
 
 pub table Mistake | message: LogLine {
   wrong_fields    | "expected a time in seconds and a strength, as in `1.25 0.8`"
