@@ -2,7 +2,7 @@ import random
 import ./charts { Mark }
 import ./grid { Division }
 import ./meter { Fit, Meter }
-import ./taps { any_drips, at }
+import ./taps { Splash, any_drips, at, with_splashes }
 
 test "each drip is one symbol in the text" (waits: List<u16>, unit: u8, wanted: Meter?) {
   heard = any_drips(waits, unit)
@@ -118,6 +118,27 @@ test "each drip is printed in its own bar and column" (
   })
 
   expect in_order(read_back(chart_lines(made.chart))) == in_order(expected)
+}
+
+test "splashes only add to the report: each is a weak drip or a stray" (
+  waits: List<u16>,
+  unit: u8,
+  added: List<Splash>,
+  last_delay: u8,
+  wanted: Meter?,
+) {
+  heard = any_drips(waits, unit)
+  all = with_splashes(heard, added, last_delay)
+  (plain, found) = (analysis.analyze(heard, wanted), analysis.analyze(all, wanted))
+  expect text(found).lines()[1..5] == text(plain).lines()[1..5]
+
+  var printed = read_back(chart_lines(found.chart))
+  expect printed.size == all.size
+  for drip in read_back(chart_lines(plain.chart)) {
+    printed.remove(printed.find(drip) else panic("a splash moved a drip, or changed its symbol"))
+  }
+
+  expect printed.all(splash => splash.symbol != "O")
 }
 
 test "drips that fall at random aren't passed off as a pulse" {

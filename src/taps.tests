@@ -60,3 +60,21 @@ pub fn any_drips(waits: [u16], unit: u8) -> List<Drip> {
   heard
     + [Drip { time: time + second, strength: 1.0 }, Drip { time: time + 2 * second, strength: 1.0 }]
 }
+
+// Which drip a splash follows, how many 25ths of a second later, and how strong it is beside it.
+pub data Splash { source: u8, delay: u8, share: u8 }
+
+// Adds up to ten splashes, and one that follows the last drip by up to ten seconds.
+pub fn with_splashes(heard: [Drip], splashes: [Splash], last_delay: u8) -> List<Drip> {
+  last = Splash { source: 0, delay: last_delay, share: 255 }
+  added = (splashes.first_items(10) + [last]).map(splash => {
+    source = heard[heard.size - 1 - Int(splash.source) % heard.size]
+    Drip {
+      time: source.time + Int(splash.delay % 251) * second / 25,
+      strength: source.strength * F64(splash.share) / 255.0,
+      is_splash: true,
+    }
+  })
+
+  (heard + added).sorted_by(drip => drip.time)
+}
