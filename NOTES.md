@@ -10,9 +10,6 @@
   beats. So the pulse changes, and one meter holds for the whole piece.
 - SPEC.md's beat "drifts". Should it also jump? If the beat suddenly gets about 70% longer, or 40%
   across a pause, the quicker drips are heard as subdivisions of the slower beat.
-- SPEC.md doesn't say when drips are one splash. Several within 37.5 ms of one another don't upset
-  the pulse. Two or more that are further apart, after every drip, can be taken for a fast pulse.
-  The alternative is to set the splash's length with an option.
 - Should a slow pulse be as clear as a quick one? Its score is marked down, so ten even drips that
   are 20 to 40 seconds apart usually have "no clear pulse", even when their beats are found.
 
@@ -25,8 +22,14 @@
 6. The bass and chords keep to the drips' beat as it drifts.
 7. My list of drips is never overwritten.
 8. A list that could be just times with decimal commas is never read as times and strengths.
+9. With `--splash`, splashes never move a beat, or change the tempo or the meter.
+10. Every splash sounds at the time that I noted, and is in the chart exactly once.
 
 ## Other rules
+- Even without `--splash`, several drips within 37.5 ms of one another don't upset the pulse.
+- A beat that's added to reach a splash is as long as the pulse's last. It counts in its own bar's
+  bpm, but not in the tempos that the pulse starts and ends at. The band plays on through such beats,
+  so its ending can come later.
 - If every drip's line could be just a time, a comma in a form such as `1,5E+00` or `+1,5` is refused
   as `1,5` is. Any other bad line is reported before a doubtful comma.
 - The pulse that's followed has beats of 0.15 seconds to 10 minutes. A single beat can fall outside

@@ -1,10 +1,20 @@
 // Finds the pulse, then the meter, and charts the drips by them.
 import ./chart { Chart }
 import ./drips { Drip }
+import ./grid
 import ./meter { Fit, Meter, Verdict }
 import ./pulse { Tempo }
+import ./splashes
 
 pub data Analysis { tempos: List<Tempo>, fits: List<Fit>, verdict: Verdict, chart: Chart }
+
+// Whether the chart has these beats, and the grid that the drips other than splashes give them.
+// Only splashes can make the beats go on any longer.
+spec fn is_charted_on(charted: Chart, beats: [Int], unsplashed: [Drip]) -> Bool {
+  grid.carries_on(charted.beats, beats)
+    and (charted.beats == beats or charted.drips.any(drip => drip.is_splash))
+    and charted.division == grid.choose_division(unsplashed, beats)
+}
 
 // The chart is in the meter that's `wanted`, or else in the best.
 pub fn analyze(drips: [Drip], wanted: Meter? = none) -> Analysis {
@@ -25,17 +35,24 @@ pub fn analyze(drips: [Drip], wanted: Meter? = none) -> Analysis {
     }
   }
 
-  // Whenever there's a pulse, that's what is weighed and charted.
-  claim if pulse.find(drips) returns found {
+  // Whenever there's a pulse without the splashes, that's what is weighed and charted.
+  spec unsplashed = drips.filter(drip => not drip.is_splash)
+  claim if pulse.find(unsplashed) returns found {
     succeeds
-      and result.fits == meter.weigh(drips, found.beats)
-      and result.chart.beats == meter.align(drips, found.beats, result.chart.meter)
+      and identical(result.tempos, found.tempos)
+      and result.fits == meter.weigh(unsplashed, found.beats)
+      and is_charted_on(
+        result.chart,
+        meter.align(unsplashed, found.beats, result.chart.meter),
+        unsplashed,
+      )
   }
 
-  found = pulse.find(drips)
-  fits = meter.weigh(drips, found.beats)
+  sources = splashes.leave_out(drips)
+  found = pulse.find(sources)
+  fits = meter.weigh(sources, found.beats)
   verdict = meter.judge(fits)
   fit = fits.first_where(fit => fit.meter == wanted) else verdict.best
-  beats = meter.align(drips, found.beats, fit.meter)
+  beats = meter.align(sources, found.beats, fit.meter)
   Analysis { tempos: found.tempos, fits, verdict, chart: chart.lay_out(drips, beats, fit) }
 }

@@ -55,6 +55,26 @@ pub fn covers(beats: [Int], time: Int) -> Bool {
   beats[0] <= time < end and (end - time) * 12 > end - last_start
 }
 
+// Whether these are the beats, and then any number more that are each as long as the last of them.
+pub spec fn carries_on(longer: [Int], beats: [Int]) -> Bool {
+  2 <= beats.size <= longer.size
+    and longer[..beats.size] == beats
+    and every i in beats.size..longer.size {
+      longer[i] - longer[i - 1] == beats[beats.size - 1] - beats[beats.size - 2]
+    }
+}
+
+// Carries the beats on at their last pace until they cover this time.
+pub fn extend_to(beats: Beats, time: Int) -> Beats {
+  require beats[0] <= time
+  claim carries_on(result, beats)
+
+  pace = beats[beats.size - 1] - beats[beats.size - 2]
+  var longer: List<Int> = beats
+  while not covers(longer, time) { longer.push(longer[longer.size - 1] + pace) }
+  longer
+}
+
 spec fn is_during(time: Int, beats: [Int], beat: Int) -> Bool {
   0 <= beat < beats.size - 1 and beats[beat] <= time < beats[beat + 1]
 }

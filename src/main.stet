@@ -8,19 +8,25 @@ import ./picture
 import ./pulse
 import ./report
 import ./sound
+import ./splashes { Reach }
 
 // Finds the pulse and meter in a list of drips, and plays along with them.
 data Options {
   file: cli.FileOrDash,  // a time in seconds and a strength on each line, or - for standard input
-  wav: cli.File?,        // where to save the sound, in place of waltz.wav
-  svg: cli.File?,        // where to save the chart, in place of waltz.svg
-  meter: BeatsPerBar?,   // use this many beats in a bar, whichever scores best
+  wav: cli.File?,  // where to save the sound, in place of waltz.wav
+  svg: cli.File?,  // where to save the chart, in place of waltz.svg
+  meter: BeatsPerBar?,  // use this many beats in a bar, whichever scores best
+  splash: Reach?,  // leave out of the pulse a drip this soon after one that's at least as strong
 }
 
 type BeatsPerBar = Int where 2 <= it <= 4
 
 Options is cli.Cli {
-  file as "DRIPS", wav as "--wav FILE", svg as "--svg FILE", meter as "--meter BEATS"
+  file as "DRIPS",
+  wav as "--wav FILE",
+  svg as "--svg FILE",
+  meter as "--meter BEATS",
+  splash as "--splash SECONDS"
 }
 
 // `identity` is of the file or the named pipe that was read, if that's known.
@@ -81,10 +87,15 @@ fn is_replaceable(path: Path) -> Bool {
 }
 
 fn run(options: Options) {
-  // The drips that were read are analyzed, in the meter that was asked for.
+  // The drips that were read are analyzed, with the meter and the splashes that were asked for.
   claim before drips.parse(text) { last read_input returned input and text == input.text }
   claim before analysis.analyze(heard, wanted) {
-    last drips.parse returned parsed and identical(heard, parsed) and wanted?.beats == options.meter
+    last drips.parse returned parsed
+      and identical(
+        heard,
+        if options.splash is some(reach) { splashes.mark(parsed, reach) } else { parsed },
+      )
+      and wanted?.beats == options.meter
   }
 
   // All three outputs are made from that one analysis, and the sound from all of its notes.
@@ -98,7 +109,7 @@ fn run(options: Options) {
     last analysis.analyze returned found and identical(drawn, found)
   }
 
-  claim before report.text(told) {
+  claim before report.text(told, _) {
     last analysis.analyze returned found and identical(told, found)
   }
 
@@ -113,14 +124,16 @@ fn run(options: Options) {
   check_not_input(svg, input)
 
   wanted = Meter.all.first_where(each => each.beats == options.meter)
-  found = analysis.analyze(drips.parse(input.text), wanted)
+  var heard = drips.parse(input.text)
+  if options.splash is some(reach) { heard = splashes.mark(heard, reach) }
+  found = analysis.analyze(heard, wanted)
   notes = music.drip_notes(found.chart) + music.accompaniment(found.chart)
   io.save_with(wav, fill: add => sound.write_wav(notes, add))
 
   // Two names can only be compared once there's a file.
   if io.is_same_file(wav, svg) { fail Clash.same_outputs }
   io.save_with(svg, fill: add => add(picture.svg(found)))
-  io.with_stdout(add => add(report.text(found)))
+  io.with_stdout(add => add(report.text(found, counts_splashes: options.splash is not none)))
 }
 
 fn main() -> u8 {

@@ -2,12 +2,13 @@
 import ./analysis { Analysis }
 import ./chart { Bar, Chart }
 import ./drips { in_seconds }
+import ./splashes
 
-pub fn text(analysis: Analysis) -> Text {
+pub fn text(analysis: Analysis, counts_splashes: Bool = false) -> Text {
   tempos = analysis.tempos.first_items(3)
     .map(tempo => "{bpm_text(tempo.bpm)} bpm ({tempo.score.to_fixed(1)})")
   meters = analysis.fits.sorted_by(fit => -fit.score).map(fit => "{fit.meter.title} ({fit.score})")
-  lines: List<Text> = [
+  var lines: List<Text> = [
     drips_sentence(analysis.chart),
     tempo_sentence(analysis),
     meter_sentence(analysis),
@@ -15,6 +16,11 @@ pub fn text(analysis: Analysis) -> Text {
     "Meters weighed: {meters.join(", ")}",
     "",
   ]
+
+  if counts_splashes {
+    count = analysis.chart.drips.count(drip => drip.is_splash)
+    lines.insert(1, "Splashes left out of the pulse: {count}.")
+  }
 
   (lines + chart_lines(analysis.chart)).join("\n") + "\n"
 }
@@ -32,10 +38,11 @@ pub fn drips_sentence(chart: Chart) -> Text {
 
 pub fn tempo_sentence(analysis: Analysis) -> Text {
   chart = analysis.chart
+  pulse_bars = chart.pulse_bars()
 
   // A short bar has too few beats to even out their jitter.
-  full_bars = chart.bars.filter(bar => bar.beat_count() == chart.meter.beats)
-  bars = if full_bars.is_empty() { chart.bars[..] } else { full_bars[..] }
+  full_bars = pulse_bars.filter(bar => bar.beat_count() == chart.meter.beats)
+  bars = if full_bars.is_empty() { pulse_bars[..] } else { full_bars[..] }
   (first, last) = (chart.bpm(bars[0]), chart.bpm(bars[bars.size - 1]))
   pulse = if analysis.tempos[0].is_faint() {
     "There's no clear pulse. The best guess"
@@ -65,7 +72,8 @@ const cell_width = 2
 
 // A drip is read against the count above it, so nothing may push the columns along.
 fn chart_lines(chart: Chart) -> List<Text> {
-  average = chart.drips.map(drip => drip.strength).sum() / F64(chart.drips.size)
+  sources = splashes.leave_out(chart.drips)
+  average = sources.map(drip => drip.strength).sum() / F64(sources.size)
   number_width = max("{chart.bars.size}".size, 4)
   var lines: List<Text> = [
     row("bar".pad_start(number_width), "start", "bpm", counts(chart), "strays"),
@@ -113,7 +121,8 @@ fn cells(chart: Chart, bar: Bar, average: F64) -> List<Text> {
   for drip in bar.drips {
     spot = chart.spots[drip]
     part = spot.part else continue
-    symbol = if chart.drips[drip].strength > average * 1.05 { "O" } else { "o" }
+    is_strong = not chart.drips[drip].is_splash and chart.drips[drip].strength > average * 1.05
+    symbol = if is_strong { "O" } else { "o" }
     cells[chart.count_of(spot.beat) * parts + part].add(symbol)
   }
 

@@ -1,5 +1,6 @@
 import random
 import ./charts { Mark }
+import ./drips { Drip }
 import ./grid { Division }
 import ./meter { Fit, Meter }
 import ./taps { Splash, any_drips, at, with_splashes }
@@ -118,6 +119,13 @@ test "each drip is printed in its own bar and column" (
   })
 
   expect in_order(read_back(chart_lines(made.chart))) == in_order(expected)
+}
+
+test "the beats that reach a late splash don't change the tempo that the pulse ends at" {
+  heard = [0.0, 0.5, 1.0, 1.5, 2.0, 2.55, 3.15, 3.8].map(time => at(time))
+  late = Drip { ..at(each(4.5, 9.0), 0.1), is_splash: true }
+  expect tempo_sentence(analysis.analyze(heard + [late], :three))
+    == "The pulse starts at 120 bpm and ends at 109."
 }
 
 test "splashes only add to the report: each is a weak drip or a stray" (
