@@ -4,14 +4,6 @@
 - Rule 8 rests on two signs that a list's commas part its fields, and either could mislead. A point
   might mark thousands, as in `1.000,5`, and a single column's heading might have a comma, as in
   `time, in seconds`. Both lists are read as times and strengths. Should they be refused too?
-- SPEC.md doesn't say how close "nearly alike" is. Meters score from 0 to 100, and any that is
-  within 8 points of the best is reported with it.
-- SPEC.md speaks of "a changing pulse and meter", but also gives every full bar the same number of
-  beats. So the pulse changes, and one meter holds for the whole piece.
-- SPEC.md's beat "drifts". Should it also jump? If the beat suddenly gets about 70% longer, or 40%
-  across a pause, the quicker drips are heard as subdivisions of the slower beat.
-- Should a slow pulse be as clear as a quick one? Its score is marked down, so ten even drips that
-  are 20 to 40 seconds apart usually have "no clear pulse", even when their beats are found.
 
 ## Rules that must always hold
 1. Every drip sounds at the time that I noted. Finding a beat never moves one.
@@ -39,8 +31,11 @@
 - A tempo is listed by its median, with decimals below 10 bpm.
 - A beat that a drip was matched to starts exactly with that drip. The first beat may start before 0.
 - If the best tempo scores under 1, the report says that there's no clear pulse, and goes on with it.
+  A slow pulse scores lower than a quick one, so ten even drips that are 20 to 40 seconds apart
+  usually have none, even when their beats are found.
 - The meter comes from the strengths of the drips on the beats, and from beats that have none. A tie
-  goes to threes, then twos.
+  goes to threes, then twos. Meters score from 0 to 100, and "nearly alike" is within 8 points of
+  the best. One meter holds for the whole piece.
 - One grid serves the whole piece: halves, or else thirds, quarters or sixths if the drips clearly
   use them. "Close" is 1/12 of a beat for halves and thirds, 1/16 for quarters and 1/24 for sixths.
 - Several drips can share a subdivision. The printed chart has room for two in a column, and puts
