@@ -32,6 +32,14 @@ for time in $(awk '$2 > 0.3 { print $1 }' drips.txt | tail -n 15 | head -n 12); 
   od -An -v -j"$offset" -N8820 -td2 -w2 waltz.wav | awk '$1 > 500 { heard = 1 } END { exit !heard }'
 done
 
+# With two splashes after each drip, the findings are the same, and every splash is charted.
+awk '{ print; printf "%.3f 0.1\n%.3f 0.05\n", $1 + 0.02, $1 + 0.04 }' drips.txt > splashing.txt
+"$PROGRAM" splashing.txt --splash 0.04 > splashing-report.txt
+grep -qx "Splashes left out of the pulse: $((2 * drips))." splashing-report.txt
+[ "$(sed -n 3,6p splashing-report.txt)" = "$(sed -n 2,5p report.txt)" ]
+[ "$(sed 1,8d splashing-report.txt | tr -cd Oox | wc -c)" -eq $((3 * drips)) ]
+[ "$(grep -c '<title>drip ' waltz.svg)" -eq $((3 * drips)) ]
+
 # The list is safe when it's redirected to standard input, or behind a link.
 cp drips.txt original.txt
 ln -s drips.txt link.txt
