@@ -20,8 +20,8 @@
 ## Other rules
 - Even without `--splash`, several drips within 37.5 ms of one another don't upset the pulse.
 - A beat that's added to reach a splash is as long as the pulse's last. It counts in its own bar's
-  bpm, but not in the tempos that the pulse starts and ends at. The band plays on through such beats,
-  so its ending can come later.
+  bpm, but not in the tempos that the pulse starts and ends at. The band treats it like any other,
+  so the ending can come later.
 - If every drip's line could be just a time, a comma in a form such as `1,5E+00` or `+1,5` is refused
   as `1,5` is. Any other bad line is reported before a doubtful comma.
 - The pulse that's followed has beats of 0.15 seconds to 10 minutes. A single beat can fall outside
