@@ -1,9 +1,7 @@
 # Notes
 
 ## Open questions
-- Rule 8 rests on two signs that a list's commas part its fields, and either could mislead. A point
-  might mark thousands, as in `1.000,5`, and a single column's heading might have a comma, as in
-  `time, in seconds`. Both lists are read as times and strengths. Should they be refused too?
+None.
 
 ## Rules that must always hold
 1. Every drip sounds at the time that I noted. Finding a beat never moves one.
@@ -12,10 +10,15 @@
 4. Every full bar has the same number of beats: two, three or four.
 5. When two meters score nearly alike, I'm told of both.
 6. The bass and chords keep to the drips' beat as it drifts.
-7. My list of drips is never overwritten.
-8. A list that could be just times with decimal commas is never read as times and strengths.
+7. My list of drips is never overwritten, by any output.
+8. A list that could be just times with decimal commas is never read as times and strengths. The
+   limit is that a point or a heading's comma is taken to mean that commas part the fields, even in
+   `1.000,5` or `time, in seconds`.
 9. With `--splash`, splashes never move a beat, or change the tempo or the meter.
 10. Every splash sounds at the time that I noted, and is in the chart exactly once.
+11. Played by its own tempo map, every note and bar line in the MIDI file is within a millisecond of
+    its time in the WAV, however long the piece.
+12. Every drip has exactly one note in the MIDI file, and sounds in no stem but the drips'.
 
 ## Other rules
 - Even without `--splash`, several drips within 37.5 ms of one another don't upset the pulse.
@@ -51,5 +54,14 @@
   in pitch. A drip of strength 0 is still heard.
 - The WAV is 16-bit mono at 44.1 kHz, and starts at time 0 however late the first drip is.
 - Outputs replace any earlier files. But a list that's piped in could be from any file, so that run
-  only replaces one that's empty or begins with `RIFF` or `<svg`, as the outputs do.
-- If both outputs are given one name, the sound is saved and the run fails.
+  only replaces one that's empty or begins with `RIFF`, `<svg` or `MThd`, as the outputs do.
+- If two outputs name one file, by any path or link, nothing is saved and the exit code is 2. That's
+  checked before the drips are parsed.
+- `--midi` and `--stems` change nothing in the WAV or the SVG, and only `--midi` adds to the report.
+- The MIDI file has 19,200 ticks to a quarter note. A gap that's too long for MIDI to count in one
+  step is bridged by empty text events.
+- A MIDI note's velocity is 127 times its loudness, so a drip of strength 0 has 32.
+- Of the MIDI notes that start together on one track and pitch, the loudest keeps its length, and the
+  others have none.
+- If the chart has no downbeat at or after time 0, all of it is in the MIDI file's lead-in.
+- A beat that's too long for MIDI is refused even if it's in the lead-in.
