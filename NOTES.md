@@ -56,7 +56,8 @@ None.
 - Outputs replace any earlier files. But a list that's piped in could be from any file, so that run
   only replaces one that's empty or begins with `RIFF`, `<svg` or `MThd`, as the outputs do.
 - If two outputs name one file, by any path or link, nothing is saved and the exit code is 2. That's
-  checked before the drips are parsed.
+  checked before the drips are parsed. But on a disk that ignores case, two new names that differ only
+  in case are noticed only once the outputs are saved.
 - `--midi` and `--stems` change nothing in the WAV or the SVG, and only `--midi` adds to the report.
 - The MIDI file has 19,200 ticks to a quarter note. A gap that's too long for MIDI to count in one
   step is bridged by empty text events.

@@ -1,4 +1,5 @@
 import cli
+import file_details
 import io
 import ./analysis
 import ./drips
@@ -37,8 +38,14 @@ fn Input.is_from_file(self) -> Bool { @identity?.kind == :file }
 table Clash       | message: LogLine {
   output_is_input | "an output would overwrite the list of drips"
   may_be_input    | "an output would overwrite a file that the piped drips may have come from"
-  same_outputs    | "the sound and the chart need different files"
 }
+
+table Output | title: LogLine {
+  sound      | "the sound"
+  chart      | "the chart"
+}
+
+data SharedFile { first: Output, second: Output }
 
 fn read_input(path: Path?) -> Input {
   if path is some(named) {
@@ -86,6 +93,21 @@ fn is_replaceable(path: Path) -> Bool {
   start.is_empty() or start.starts_with("RIFF") or start.starts_with("<svg")
 }
 
+fn check_apart(outputs: [(Output, Path)]) {
+  for i, (second, path) in outputs {
+    for (first, earlier) in outputs[..i] {
+      if is_one_file(earlier, path) { fail SharedFile { first, second } }
+    }
+  }
+}
+
+// Neither has to exist yet, and a link may lead to a file that's still to be saved.
+fn is_one_file(first: Path, second: Path) -> Bool {
+  if io.is_same_file(first, second) { return true }
+  (one, other) = (file_details.resolve_link(first), file_details.resolve_link(second))
+  io.is_within(one, other) and io.is_within(other, one)
+}
+
 fn run(options: Options) {
   // The drips that were read are analyzed, with the meter and the splashes that were asked for.
   claim before drips.parse(text) { last read_input returned input and text == input.text }
@@ -120,8 +142,9 @@ fn run(options: Options) {
   input = read_input(options.file.path())
   wav: Path = options.wav?.path() else "waltz.wav"
   svg: Path = options.svg?.path() else "waltz.svg"
-  check_not_input(wav, input)
-  check_not_input(svg, input)
+  outputs: List<(Output, Path)> = [(:sound, wav), (:chart, svg)]
+  for (_, path) in outputs { check_not_input(path, input) }
+  check_apart(outputs)
 
   wanted = Meter.all.first_where(each => each.beats == options.meter)
   var heard = drips.parse(input.text)
@@ -129,10 +152,10 @@ fn run(options: Options) {
   found = analysis.analyze(heard, wanted)
   notes = music.drip_notes(found.chart) + music.accompaniment(found.chart)
   io.save_with(wav, fill: add => sound.write_wav(notes, add))
-
-  // Two names can only be compared once there's a file.
-  if io.is_same_file(wav, svg) { fail Clash.same_outputs }
   io.save_with(svg, fill: add => add(picture.svg(found)))
+
+  // On a disk that ignores case, two new names may only now turn out to be one file.
+  check_apart(outputs)
   io.with_stdout(add => add(report.text(found, counts_splashes: options.splash is not none)))
 }
 
@@ -143,6 +166,8 @@ fn main() -> u8 {
       drips.BadLine(line) => io.report(1, "waltz: line {line.number}: {line.mistake.message}")
       pulse.NoPulse(_) => io.report(1, "waltz: too few separate drips to find a pulse")
       Clash(clash) => io.report(2, "waltz: {clash.message}")
+      SharedFile(both) =>
+        io.report(2, "waltz: {both.first.title} and {both.second.title} need different files")
       io.Error(error) => io.report(2, "waltz: {error}")
     }
   }

@@ -229,6 +229,24 @@ test "the sound and the chart go where they're sent, but not to one file" with s
     expect read_file("b")?.starts_with("<svg") == true
     expect run_command("tap.txt --wav c --svg ./c")
       == refusal(2, "the sound and the chart need different files")
+    expect read_file_bytes("c") is none
+  })
+}
+
+test "outputs that share a file leave it as it was" with scenarios {
+  with_tool(() => {
+    write_file("waltz.svg", "earlier")
+    expect run_command("tap.txt --wav {each("waltz.svg", "./waltz.svg")}")
+      == refusal(2, "the sound and the chart need different files")
+    expect read_file("waltz.svg") == "earlier"
+  })
+}
+
+test "two new names for one file are noticed on a disk that ignores case" with scenarios {
+  with_tool(() => {
+    scenarios.main_host().edit_disk(disk => disk.ignores_case = true)
+    expect run_command("tap.txt --wav new --svg NEW")
+      == refusal(2, "the sound and the chart need different files")
   })
 }
 

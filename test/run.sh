@@ -58,3 +58,19 @@ for name in - /dev/stdin; do
   cmp drips.txt original.txt
   [ "$code" -eq 2 ]
 done
+
+# Two outputs can't share a file through links, even if it's still to be saved.
+mkdir folder
+ln -s folder linked-folder
+ln -s ../new folder/near
+ln -s folder/near far
+ln waltz.svg hard
+for outputs in '--wav new --svg far' '--wav far --svg folder/near' '--wav hard' \
+  '--wav folder/new --svg linked-folder/new'; do
+  code=0
+  "$PROGRAM" drips.txt $outputs 2> error.txt || code=$?
+  [ "$code" -eq 2 ]
+  grep -q 'need different files' error.txt
+  [ ! -e new ]
+  [ ! -e folder/new ]
+done
