@@ -8,7 +8,7 @@ import ./music
 import ./picture
 import ./pulse
 import ./report
-import ./sound
+import ./sound { Stem }
 import ./splashes { Reach }
 
 // Finds the pulse and meter in a list of drips, and plays along with them.
@@ -16,6 +16,7 @@ data Options {
   file: cli.FileOrDash,  // a time in seconds and a strength on each line, or - for standard input
   wav: cli.File?,  // where to save the sound, in place of waltz.wav
   svg: cli.File?,  // where to save the chart, in place of waltz.svg
+  stems: cli.File?,  // also save NAME-drips.wav, NAME-bass.wav and NAME-chords.wav
   meter: BeatsPerBar?,  // use this many beats in a bar, whichever scores best
   splash: Reach?,  // leave out of the pulse a drip this soon after one that's at least as strong
 }
@@ -26,6 +27,7 @@ Options is cli.Cli {
   file as "DRIPS",
   wav as "--wav FILE",
   svg as "--svg FILE",
+  stems as "--stems NAME",
   meter as "--meter BEATS",
   splash as "--splash SECONDS"
 }
@@ -43,6 +45,7 @@ table Clash       | message: LogLine {
 table Output | title: LogLine {
   sound      | "the sound"
   chart      | "the chart"
+  stem       | "a stem"
 }
 
 data SharedFile { first: Output, second: Output }
@@ -108,6 +111,12 @@ fn is_one_file(first: Path, second: Path) -> Bool {
   io.is_within(one, other) and io.is_within(other, one)
 }
 
+table stem_path(name: Path, stem: Stem) -> Path {
+  _ | :drips  => "{name}-drips.wav"
+  _ | :bass   => "{name}-bass.wav"
+  _ | :chords => "{name}-chords.wav"
+}
+
 fn run(options: Options) {
   // The drips that were read are analyzed, with the meter and the splashes that were asked for.
   claim before drips.parse(text) { last read_input returned input and text == input.text }
@@ -142,7 +151,11 @@ fn run(options: Options) {
   input = read_input(options.file.path())
   wav: Path = options.wav?.path() else "waltz.wav"
   svg: Path = options.svg?.path() else "waltz.svg"
-  outputs: List<(Output, Path)> = [(:sound, wav), (:chart, svg)]
+  var outputs: List<(Output, Path)> = [(:sound, wav), (:chart, svg)]
+  if options.stems is some(name) {
+    for stem in Stem.all { outputs.push((:stem, stem_path(name.path(), stem))) }
+  }
+
   for (_, path) in outputs { check_not_input(path, input) }
   check_apart(outputs)
 
@@ -153,6 +166,11 @@ fn run(options: Options) {
   notes = music.drip_notes(found.chart) + music.accompaniment(found.chart)
   io.save_with(wav, fill: add => sound.write_wav(notes, add))
   io.save_with(svg, fill: add => add(picture.svg(found)))
+  if options.stems is some(name) {
+    for stem in Stem.all {
+      io.save_with(stem_path(name.path(), stem), fill: add => sound.write_stem(notes, stem, add))
+    }
+  }
 
   // On a disk that ignores case, two new names may only now turn out to be one file.
   check_apart(outputs)

@@ -100,8 +100,8 @@ test "commas part the fields if there's a heading or a decimal point" with scena
 
 // Returns the samples at which a drip's click begins. Nothing else makes the signal bend so
 // sharply.
-fn saved_clicks() -> List<Int> {
-  wav = read_file_bytes("waltz.wav") else panic("no sound was saved")
+fn saved_clicks(name: Str = "waltz.wav") -> List<Int> {
+  wav = read_file_bytes(name) else panic("no sound was saved")
   var clicks = List<Int>(), before = (0, 0)
   for at in 0..(wav.size - 44) / 2 {
     sample = Int(i16.wrap(wav.le16(44 + 2 * at) else panic("the samples are whole")))
@@ -368,5 +368,52 @@ test "every splash is heard at its time and drawn once, even beyond the last bea
     drawn = read_file("waltz.svg") else panic("no chart was saved")
     expect drawn.count("<title>drip ") == times.size
     expect times.all(time => drawn.count(" at {drips.in_seconds(time).to_fixed(3)} s<") == 1)
+  })
+}
+
+const stem_files = ["tap-drips.wav", "tap-bass.wav", "tap-chords.wav"]
+
+fn saved(name: Str) -> List<u8> { read_file_bytes(name) else panic("it wasn't saved") }
+
+test "the stems add up to the mix, and only the first has the drips" with scenarios {
+  with_tool(() => {
+    expect run_command("tap.txt --stems tap {each("", "--meter 4 --splash 0.3")}").exit_code == 0
+    var rest = ears.samples_in(saved("waltz.wav"))
+    for name in stem_files {
+      expect saved(name)[..44] == saved("waltz.wav")[..44]
+      for i, sample in ears.samples_in(saved(name)) { rest[i] -= sample }
+    }
+
+    expect rest.all(sample => sample.abs() <= 2)
+    expect saved_clicks("tap-drips.wav") == drips.parse(waltz).map(drip => drip.time * 441 / 10_000)
+    expect saved_clicks("tap-bass.wav").is_empty() and saved_clicks("tap-chords.wav").is_empty()
+
+    // The last bar has both a bass note and a chord.
+    (bass, chords) = (ears.samples_in(saved(stem_files[1])), ears.samples_in(saved(stem_files[2])))
+    expect ears.level(bass, 38, 4.6, 5.6) > 0.01 and ears.level(chords, 38, 4.6, 5.6) < 0.001
+    expect ears.level(chords, 65, 4.6, 5.6) > 0.005 and ears.level(bass, 65, 4.6, 5.6) < 0.001
+  })
+}
+
+test "no stem overwrites the list, and then nothing is saved" with scenarios {
+  name = stem_files[each(0..3)]
+  with_tool(() => {
+    write_file(name, waltz)
+    expect run_command("{name} --stems tap")
+      == refusal(2, "an output would overwrite the list of drips")
+    expect run_command("- --stems tap", input: waltz).exit_code == 2
+    expect read_file(name) == waltz and read_file_bytes("waltz.wav") is none
+    expect stem_files.all(other => other == name or read_file_bytes(other) is none)
+  })
+}
+
+test "a stem can't share a file with another output" with scenarios {
+  (option, title) = each(("--wav", "the sound"), ("--svg", "the chart"))
+  name = stem_files[each(0..3)]
+  with_tool(() => {
+    write_file(name, "earlier")
+    expect run_command("tap.txt --stems tap {option} {name}")
+      == refusal(2, "{title} and a stem need different files")
+    expect read_file(name) == "earlier"
   })
 }

@@ -20,9 +20,29 @@ pub fn sample_at(time: Int) -> Int {
   (time * sample_rate + second / 2) / second
 }
 
+pub type Stem = drips | bass | chords
+
+table stem_of(voice: Voice) -> Stem {
+  :drip or :stray => :drips
+  :bass           => :bass
+  :chord          => :chords
+}
+
 // Passes the file to `add`, a piece at a time.
 pub fn write_wav<E>(notes: [Note], add: fn([u8]) fails E) {
-  end = notes.map(note => sample_at(note.start) + sample_at(note.length)).max() else 0
+  write_samples(notes, end_of(notes), add)
+}
+
+// Writes just one part of the notes, in a file that's as long as the mix of them all.
+pub fn write_stem<E>(notes: [Note], stem: Stem, add: fn([u8]) fails E) {
+  write_samples(notes.filter(note => stem_of(note.voice) == stem), end_of(notes), add)
+}
+
+fn end_of(notes: [Note]) -> Int {
+  notes.map(note => sample_at(note.start) + sample_at(note.length)).max() else 0
+}
+
+fn write_samples<E>(notes: [Note], end: Int, add: fn([u8]) fails E) {
   add(header(end))
 
   var ring = List.filled(ring_size, 0.0), written = 0, waves = Map<(Voice, Int), List<F64>>()

@@ -149,3 +149,28 @@ test "notes that share a start or a pitch are all mixed in, each in its own voic
     Voice.all.map(voice => Played { ..note, voice }) + [note, Played { ..note, is_high: false }]
   )
 }
+
+fn stem_wav(notes: [Note], stem: Stem) -> List<u8> {
+  var bytes = List<u8>()
+  write_stem(notes, stem, piece => bytes.extend(piece))
+  bytes
+}
+
+test "a stem is its own part's sound, and then silence until the mix ends" {
+  // The pile of drips is held back, which mustn't make the other stems any softer.
+  dripping = List.filled(10, drip_at(100_000)) + [drip_at(300_000, :stray)]
+  bass = Note { start: 50_000, length: second, voice: :bass, pitch: 38, loudness: 1.0 }
+  chord = Note { ..bass, length: 600_000, voice: :chord, pitch: 62 }
+  notes = dripping + [bass, chord]
+  whole = wav_of(notes)
+  parts: List<(Stem, List<Note>)> = [(:drips, dripping), (:bass, [bass]), (:chords, [chord])]
+  for (stem, own) in parts {
+    var expected = concat([whole[..44], wav_of(own)[44..]])
+    expected.grow_to(whole.size, 0)
+    expect stem_wav(notes, stem) == expected
+  }
+}
+
+test "a stem with no notes is silent throughout" {
+  expect ears.samples_in(stem_wav([drip_at(0)], each(:bass, :chords))) == List.filled(22_050, 0)
+}
