@@ -1,6 +1,8 @@
+import ./analysis
 import ./drips { Drip, second }
-import ./meter { Fit }
-import ./player
+import ./meter { Fit, Meter }
+import ./player { Played, Song }
+import ./taps { Splash }
 
 fn steady(beat_count: Int, pace: Int = second) -> Chart {
   beats = List.filled_by(beat_count + 1, beat => beat * pace)
@@ -72,4 +74,97 @@ test "a wait that's too long for one event keeps its time" {
   late = each(2_097_000_000, 2_097_300_000, drips.latest_time)
   song = player.play(encode(steady(2, 150_000), [drip_at(late)]))
   expect song.parts[0].notes.map(note => (note.start, note.end)) == [(late, late + 500_000)]
+}
+
+fn is_near(time: Int, wanted: Int) -> Bool { (time - wanted).abs() <= 500 }
+
+// Each beat is a quarter note of just its length, from the first downbeat that isn't before 0.
+fn expect_bars(song: Song, charted: Chart) {
+  var bars = song.bars[..], has_begun = false
+  expect song.markers.size == charted.bars.size
+  for index, bar in charted.bars {
+    start = charted.beats[bar.first_beat]
+    number = index + if charted.downbeat == 0 { 1 } else { 0 }
+    expect song.markers[index].0 == "Bar {number}" and is_near(song.markers[index].1, max(start, 0))
+    if number == 0 or start < 0 { continue }
+
+    while not has_begun and bars[0].time < start { bars = bars[1..] }
+    has_begun = true
+    expect (bars[0].time, bars[0].count, bars[0].note_value) == (start, charted.meter.beats, 4)
+    for beat in bar.first_beat..bar.end_beat {
+      length = charted.beats[beat + 1] - charted.beats[beat]
+      expect bars[0].beat_lengths[beat - bar.first_beat] == length
+    }
+
+    bars = bars[1..]
+  }
+}
+
+// Each of the sound's notes is played once, until it ends or the next of its pitch begins.
+fn expect_notes(played: [Played], channel: Int, notes: [Note]) {
+  expect played.size == notes.size
+  wanted = notes.sorted_by(note => (note.start, note.loudness))
+  for i, note in wanted {
+    again = wanted[i + 1..].filter(other => other.pitch == note.pitch).map(other => other.start)
+    end = (again + [note.start + note.length]).min() else panic("it has an end")
+    expect is_near(played[i].start, note.start) and is_near(played[i].end, end)
+    expect (played[i].channel, played[i].pitch) == (channel, note.pitch)
+    expect (F64(played[i].velocity) - 127.0 * note.loudness).abs() <= 0.5
+  }
+}
+
+fn expect_played_as_charted(charted: Chart) {
+  notes = music.drip_notes(charted) + music.accompaniment(charted)
+  song = player.play(encode(charted, notes))
+  expect_bars(song, charted)
+  expect song.parts.map(part => part.name) == ["Drips", "Strays", "Bass", "Chords"]
+  for i, voice in [Voice.drip, :stray, :bass, :chord] {
+    expect_notes(song.parts[i].notes, i + 1, notes.filter(note => note.voice == voice))
+  }
+
+  expect song.parts[1].notes.size == charted.stray_count()
+  expect song.parts[0].notes.size + song.parts[1].notes.size == charted.drips.size
+}
+
+test "any drips are played in time, unless a beat is too long" (
+  waits: List<u16>,
+  unit: u8,
+  added: List<Splash>,
+  last_delay: u8,
+  wanted: Meter?,
+) {
+  set_time_limit(120s)
+  stretch = each(1, 16)
+  all = taps.with_splashes(taps.any_drips(waits, unit), added, last_delay)
+    .map(drip => Drip { ..drip, time: drip.time * stretch })
+  charted = analysis.analyze(all, wanted).chart
+  lengths = List.filled_by(charted.beats.size - 1, i => charted.beats[i + 1] - charted.beats[i])
+  if lengths.all(length => length <= 16_777_215) {
+    expect_played_as_charted(charted)
+  } else {
+    expect encode(charted, []) fails tempo_map.BeatTooLong { .. }
+  }
+}
+
+test "any beats that MIDI can hold are played in time, after any lead-in" (
+  shortfalls: List<u32>,
+  offsets: List<u32>,
+  lead: u32,
+  meter: Meter,
+  pickup: u8,
+) {
+  set_time_limit(120s)
+  scale = each(1, 8, 128)
+  var beats: List<Int> = [each(Int(lead) % 2_000_000 - 50_000, Int(lead) / 16)]
+  for shortfall in [0] + shortfalls.first_items(12) {
+    beats.push(beats[beats.size - 1] + (16_777_215 - Int(shortfall) % 9_000_000) / scale)
+  }
+
+  // A drip can't be in the last twelfth of the beats.
+  (from, to) = (max(beats[0], 0), beats[beats.size - 1] - 1_500_000 / scale)
+  dripping = offsets.first_items(12)
+    .map(offset => Drip { time: from + Int(offset) % (to - from), strength: F64(offset % 9) / 8.0 })
+    .sorted_by(drip => drip.time)
+  fit = Fit { meter, score: 0, downbeat: Int(pickup) % meter.beats }
+  expect_played_as_charted(chart.lay_out(dripping, beats, fit))
 }
