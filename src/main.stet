@@ -4,18 +4,21 @@ import io
 import ./analysis
 import ./drips
 import ./meter { Meter }
+import ./midi
 import ./music
 import ./picture
 import ./pulse
 import ./report
 import ./sound { Stem }
 import ./splashes { Reach }
+import ./tempo_map
 
 // Finds the pulse and meter in a list of drips, and plays along with them.
 data Options {
   file: cli.FileOrDash,  // a time in seconds and a strength on each line, or - for standard input
   wav: cli.File?,  // where to save the sound, in place of waltz.wav
   svg: cli.File?,  // where to save the chart, in place of waltz.svg
+  midi: cli.File?,  // also save the notes and the tempo map as a MIDI file
   stems: cli.File?,  // also save NAME-drips.wav, NAME-bass.wav and NAME-chords.wav
   meter: BeatsPerBar?,  // use this many beats in a bar, whichever scores best
   splash: Reach?,  // leave out of the pulse a drip this soon after one that's at least as strong
@@ -27,6 +30,7 @@ Options is cli.Cli {
   file as "DRIPS",
   wav as "--wav FILE",
   svg as "--svg FILE",
+  midi as "--midi FILE",
   stems as "--stems NAME",
   meter as "--meter BEATS",
   splash as "--splash SECONDS"
@@ -45,6 +49,7 @@ table Clash       | message: LogLine {
 table Output | title: LogLine {
   sound      | "the sound"
   chart      | "the chart"
+  midi       | "the MIDI notes"
   stem       | "a stem"
 }
 
@@ -89,11 +94,11 @@ fn check_not_input(output: Path, input: Input) {
   }
 }
 
-// Whether a file is empty, or begins as our WAV or SVG does, which no list of drips can.
+// Whether a file is empty, or begins as one of our outputs does, which no list of drips can.
 fn is_replaceable(path: Path) -> Bool {
   var start = List<u8>()
   io.open(path).read_with(0, 4, chunk => start.extend(chunk))
-  start.is_empty() or start.starts_with("RIFF") or start.starts_with("<svg")
+  start.is_empty() or ["RIFF", "<svg", "MThd"].any(tag => start.starts_with(tag))
 }
 
 fn check_apart(outputs: [(Output, Path)]) {
@@ -140,7 +145,7 @@ fn run(options: Options) {
     last analysis.analyze returned found and identical(drawn, found)
   }
 
-  claim before report.text(told, _) {
+  claim before report.text(told, _, _) {
     last analysis.analyze returned found and identical(told, found)
   }
 
@@ -152,6 +157,7 @@ fn run(options: Options) {
   wav: Path = options.wav?.path() else "waltz.wav"
   svg: Path = options.svg?.path() else "waltz.svg"
   var outputs: List<(Output, Path)> = [(:sound, wav), (:chart, svg)]
+  if options.midi is some(file) { outputs.push((:midi, file.path())) }
   if options.stems is some(name) {
     for stem in Stem.all { outputs.push((:stem, stem_path(name.path(), stem))) }
   }
@@ -164,6 +170,13 @@ fn run(options: Options) {
   if options.splash is some(reach) { heard = splashes.mark(heard, reach) }
   found = analysis.analyze(heard, wanted)
   notes = music.drip_notes(found.chart) + music.accompaniment(found.chart)
+
+  // This comes first, so that nothing is saved if MIDI can't hold the piece.
+  if options.midi is some(file) {
+    bytes = midi.encode(found.chart, notes)
+    io.save_with(file.path(), fill: add => add(bytes))
+  }
+
   io.save_with(wav, fill: add => sound.write_wav(notes, add))
   io.save_with(svg, fill: add => add(picture.svg(found)))
   if options.stems is some(name) {
@@ -174,7 +187,11 @@ fn run(options: Options) {
 
   // On a disk that ignores case, two new names may only now turn out to be one file.
   check_apart(outputs)
-  io.with_stdout(add => add(report.text(found, counts_splashes: options.splash is not none)))
+
+  midi_summary = options.midi.map(_ => midi.summary(notes))
+  io.with_stdout(
+    add => add(report.text(found, counts_splashes: options.splash is not none, midi_summary))
+  )
 }
 
 fn main() -> u8 {
@@ -183,6 +200,10 @@ fn main() -> u8 {
     return match e {
       drips.BadLine(line) => io.report(1, "waltz: line {line.number}: {line.mistake.message}")
       pulse.NoPulse(_) => io.report(1, "waltz: too few separate drips to find a pulse")
+      tempo_map.BeatTooLong(beat) => io.report(
+        1,
+        "waltz: bar {beat.bar_number} has a beat of over 16.777215 seconds, which MIDI can't hold",
+      )
       Clash(clash) => io.report(2, "waltz: {clash.message}")
       SharedFile(both) =>
         io.report(2, "waltz: {both.first.title} and {both.second.title} need different files")

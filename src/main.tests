@@ -1,6 +1,7 @@
 // These tests run the real main on a simulated machine.
 import server/scenarios { CommandResult, read_file, read_file_bytes, run_command, write_file }
 import ./ears
+import ./player
 
 const waltz = "0 9\n0.5 4\n1 4\n1.5 9\n2 4\n2.25 2\n2.5 4\n3 9\n3.5 4\n3.69 1\n4 4\n4.5 9\n"
 
@@ -180,7 +181,7 @@ test "the saved sound has the bass and chords on the beats of a slowing tap" wit
 
 test "the list of drips is never overwritten" with scenarios {
   with_tool(() => {
-    expect run_command("tap.txt {each("--wav", "--svg")} ./tap.txt")
+    expect run_command("tap.txt {each("--wav", "--svg", "--midi")} ./tap.txt")
       == refusal(2, "an output would overwrite the list of drips")
     expect read_file("tap.txt") == waltz
   })
@@ -188,14 +189,20 @@ test "the list of drips is never overwritten" with scenarios {
 
 test "a list that's piped in isn't overwritten" with scenarios {
   with_tool(() => {
-    result = run_command("- {each("--wav", "--svg")} tap.txt", input: waltz)
+    result = run_command("- {each("--wav", "--svg", "--midi")} tap.txt", input: waltz)
     expect read_file("tap.txt") == waltz and result.exit_code == 2
   })
 }
 
 test "whatever the piped list was made from, it's left as it was" (source: List<u8>)
     with scenarios {
-  (options, name) = each(("--wav a", "a"), ("--svg a", "a"), ("", "waltz.wav"), ("", "waltz.svg"))
+  (options, name) = each(
+    ("--wav a", "a"),
+    ("--svg a", "a"),
+    ("--midi a", "a"),
+    ("", "waltz.wav"),
+    ("", "waltz.svg"),
+  )
   list = concat([each("#", "0", "time", "\u{feff}"), source])
   with_tool(() => {
     write_file(name, list)
@@ -408,12 +415,163 @@ test "no stem overwrites the list, and then nothing is saved" with scenarios {
 }
 
 test "a stem can't share a file with another output" with scenarios {
-  (option, title) = each(("--wav", "the sound"), ("--svg", "the chart"))
+  (option, title) =
+    each(("--wav", "the sound"), ("--svg", "the chart"), ("--midi", "the MIDI notes"))
   name = stem_files[each(0..3)]
   with_tool(() => {
     write_file(name, "earlier")
     expect run_command("tap.txt --stems tap {option} {name}")
       == refusal(2, "{title} and a stem need different files")
     expect read_file(name) == "earlier"
+  })
+}
+
+test "--midi saves a slowing tap's tempos and notes, and counts them" with scenarios {
+  list = "1 5\n1.5 9\n2.01 4\n2.53 5\n3.06 9\n3.6 4\n4.15 5\n4.71 9\n"
+    + "5.28 4\n5.42 2\n5.86 5\n6.45 9\n7.05 4\n7.66 5\n8.28 9\n8.91 4\n"
+    + "9.55 5\n10.2 9\n10.86 4\n11.53 5\n12.21 9\n12.9 4\n13.6 5\n14.31 9\n"
+    + "15.03 4\n15.76 5\n16.5 9\n"
+  expected = """
+    27 drips: 26 on beats or their halves, and 1 stray.
+    The pulse starts at 115 bpm and ends at 82.
+    The beats group in threes.
+    Tempos weighed: 97 bpm (4.2), 48 bpm (2.3), 194 bpm (1.5)
+    Meters weighed: threes (96), twos (1), fours (1)
+    MIDI notes: drips 26, strays 1, bass 8, chords 39.
+
+     bar    start  bpm | 1 & 2 & 3 & | strays
+       0     1.00  120 |         o . |
+       1     1.50  115 | O . o . o . |
+       2     3.06  109 | O . o . o . |
+       3     4.71  103 | O . o . o . | x5.420
+       4     6.45   98 | O . o . o . |
+       5     8.28   94 | O . o . o . |
+       6    10.20   90 | O . o . o . |
+       7    12.21   86 | O . o . o . |
+       8    14.31   82 | O . o . o . |
+       9    16.50   81 | O .         |
+
+    """
+
+  with_tool(() => {
+    write_file("tap.txt", list)
+    expect run_command("tap.txt --midi tap.mid --stems tap") == CommandResult { stdout: expected }
+    song = player.play(saved("tap.mid"))
+    expect song.parts.map(part => part.notes.size) == [26, 1, 8, 39]
+    expect (song.parts[1].notes[0].start - 5_420_000).abs() < 100
+    expect song.parts[0].notes[..3].map(note => note.velocity) == [85, 127, 74]
+    expect song.markers[..3] == [("Bar 0", 1_000_000), ("Bar 1", 1_500_000), ("Bar 2", 3_060_000)]
+    expect song.bars[1].beat_lengths == [510_000, 520_000, 530_000]
+  })
+}
+
+test "--midi works with --meter and --splash" with scenarios {
+  list = "1 9\n1.15 1\n2 4\n3.02 5\n4.06 9\n4.21 1\n5.12 4\n6.2 5\n"
+    + "7.3 9\n7.45 1\n8.42 4\n9.56 5\n10.72 9\n10.87 1\n11.9 4\n13.1 5\n"
+  expected = """
+    16 drips: 12 on beats or their halves, and 4 stray.
+    Splashes left out of the pulse: 4.
+    The pulse starts at 57 bpm and ends at 53.
+    The beats group in threes. They're charted in fours, as you asked.
+    Tempos weighed: 55 bpm (4.0), 109 bpm (2.2), 27 bpm (1.9)
+    Meters weighed: threes (96), twos (0), fours (0)
+    MIDI notes: drips 12, strays 4, bass 5, chords 15.
+
+     bar    start  bpm | 1 & 2 & 3 & 4 & | strays
+       0     1.00   60 |             O . | x1.150
+       1     2.00   57 | o . o . O . o . | x4.210
+       2     6.20   53 | o . O . o . o . | x7.450
+       3    10.72   50 | O . o . o .     | x10.870
+
+    """
+
+  with_tool(() => {
+    write_file("tap.txt", list)
+    expect run_command("tap.txt --midi tap.mid --meter 4 --splash 0.2")
+      == CommandResult { stdout: expected }
+    song = player.play(saved("tap.mid"))
+    expect song.parts.map(part => part.notes.size) == [12, 4, 5, 15]
+    expect song.bars.last_items(3).map(bar => (bar.time, bar.count))
+      == [(2_000_000, 4), (6_200_000, 4), (10_720_000, 4)]
+  })
+}
+
+test "a piped run replaces an earlier MIDI file" with scenarios {
+  list = "100 9\n100 9\n100.6 4\n101.2 9\n101.8 4\n102.4 9\n103 4\n106 9\n"
+    + "106.6 4\n107.2 9\n107.8 4\n"
+  expected = """
+    11 drips: 11 on beats or their halves, and 0 stray.
+    The pulse starts at 100 bpm and ends at 100.
+    The beats group in twos, but fours score nearly alike.
+    Tempos weighed: 100 bpm (2.2), 50 bpm (1.6), 33 bpm (0.2)
+    Meters weighed: twos (24), fours (20), threes (1)
+    MIDI notes: drips 11, strays 0, bass 5, chords 15.
+
+     bar    start  bpm | 1 & 2 & | strays
+       1   100.00  100 | OO. o . |
+       2   101.20  100 | O . o . |
+       3   102.40  100 | O . o . |
+       4   103.60  100 | . . . . |
+       5   104.80  100 | . . . . |
+       6   106.00  100 | O . o . |
+       7   107.20  100 | O . o . |
+
+    """
+
+  with_tool(() => {
+    write_file("tap.mid", "MThd, as an earlier run left it\n")
+    expect run_command("- --midi tap.mid", input: list) == CommandResult { stdout: expected }
+    song = player.play(saved("tap.mid"))
+    expect song.parts[0].notes[..3].map(note => note.start)
+      == [100_000_000, 100_000_000, 100_600_000]
+  })
+}
+
+test "a tap that's too slow for MIDI saves nothing, but can have stems" with scenarios {
+  set_time_limit(120s)
+  expected = """
+    9 drips: 9 on beats or their halves, and 0 stray.
+    The pulse starts at 3.0 bpm and ends at 3.0.
+    The beats group in threes.
+    Tempos weighed: 3.0 bpm (3.3), 6.0 bpm (1.5), 4.5 bpm (0.5)
+    Meters weighed: threes (96), fours (7), twos (4)
+
+     bar    start  bpm | 1 & 2 & 3 & | strays
+       1     1.00  3.0 | O . o . o . |
+       2    61.00  3.0 | O . o . o . |
+       3   121.00  3.0 | O . o . o . |
+
+    """
+
+  with_tool(() => {
+    write_file("tap.txt", "1 9\n21 4\n41 5\n61 9\n81 4\n101 5\n121 9\n141 4\n161 5\n")
+    expect run_command("tap.txt --midi tap.mid --stems tap")
+      == refusal(1, "bar 1 has a beat of over 16.777215 seconds, which MIDI can't hold")
+    expect ["tap.mid", "waltz.wav", "waltz.svg", "tap-drips.wav"].all(
+      name => read_file_bytes(name) is none
+    )
+    expect run_command("tap.txt --stems tap") == CommandResult { stdout: expected }
+  })
+}
+
+test "the MIDI file can't share a file with another output" with scenarios {
+  (option, title) = each(("--wav", "the sound"), ("--svg", "the chart"))
+  with_tool(() => {
+    write_file("older.txt", waltz)
+    expect run_command("tap.txt {option} older.txt --midi older.txt")
+      == refusal(2, "{title} and the MIDI notes need different files")
+    expect read_file("older.txt") == waltz
+    expect ["waltz.wav", "waltz.svg"].all(name => read_file_bytes(name) is none)
+  })
+}
+
+test "--midi and --stems change nothing else" with scenarios {
+  line = "MIDI notes: drips 11, strays 1, bass 4, chords 21.\n"
+  (options, added) = each(("--midi m", line), ("--stems s", ""), ("--midi m --stems s", line))
+  with_tool(() => {
+    expect run_command("tap.txt --wav plain.wav --svg plain.svg").exit_code == 0
+    expect run_command("tap.txt {options}").stdout
+      == "{waltz_report}\n".replace("\n\n", "\n{added}\n")
+    expect saved("waltz.wav") == saved("plain.wav") and saved("waltz.svg") == saved("plain.svg")
   })
 }

@@ -40,6 +40,11 @@ pub fn encode(chart: Chart, notes: [Note]) -> List<u8> {
   bytes
 }
 
+pub fn summary(notes: [Note]) -> Text {
+  counts = Track.all.map(track => "{track.name} {notes.count(note => note.voice == track.voice)}")
+  "MIDI notes: {counts.join(", ")}."
+}
+
 fn tempo_events(chart: Chart, map: TempoMap) -> List<Event> {
   var events = List<Event>()
   for signature in map.signatures {

@@ -4,7 +4,7 @@ import ./chart { Bar, Chart }
 import ./drips { in_seconds }
 import ./splashes
 
-pub fn text(analysis: Analysis, counts_splashes: Bool = false) -> Text {
+pub fn text(analysis: Analysis, counts_splashes: Bool = false, midi_summary: Text? = none) -> Text {
   tempos = analysis.tempos.first_items(3)
     .map(tempo => "{bpm_text(tempo.bpm)} bpm ({tempo.score.to_fixed(1)})")
   meters = analysis.fits.sorted_by(fit => -fit.score).map(fit => "{fit.meter.title} ({fit.score})")
@@ -14,7 +14,6 @@ pub fn text(analysis: Analysis, counts_splashes: Bool = false) -> Text {
     meter_sentence(analysis),
     "Tempos weighed: {tempos.join(", ")}",
     "Meters weighed: {meters.join(", ")}",
-    "",
   ]
 
   if counts_splashes {
@@ -22,6 +21,8 @@ pub fn text(analysis: Analysis, counts_splashes: Bool = false) -> Text {
     lines.insert(1, "Splashes left out of the pulse: {count}.")
   }
 
+  if midi_summary is some(line) { lines.push(line) }
+  lines.push("")
   (lines + chart_lines(analysis.chart)).join("\n") + "\n"
 }
 
