@@ -168,3 +168,20 @@ test "any beats that MIDI can hold are played in time, after any lead-in" (
   fit = Fit { meter, score: 0, downbeat: Int(pickup) % meter.beats }
   expect_played_as_charted(chart.lay_out(dripping, beats, fit))
 }
+
+test "the last bar of a piece that drifts for 13 hours is still in time" {
+  set_time_limit(120s)
+  var beats: List<Int> = [123_457]
+  while beats[beats.size - 1] < drips.latest_time {
+    beats.push(beats[beats.size - 1] + 400_001 + beats.size * 7)
+  }
+
+  // One drip in each thousand beats leaves the band little to play.
+  dripping = beats[..beats.size - 1].chunks(1000)
+    .map(chunk => Drip { time: chunk[0] + 77_777, strength: 1.0 })
+  expect_played_as_charted(chart.lay_out(dripping, beats, Fit {
+    meter: :three,
+    score: 0,
+    downbeat: 0,
+  }))
+}

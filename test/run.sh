@@ -1,5 +1,5 @@
 #!/bin/sh
-# Runs the built program on half an hour of drips, and checks all three of its outputs.
+# Runs the built program on half an hour of drips, and checks its outputs.
 set -eu
 
 # A waltz that slows from 150 to 60 bpm, with a stray in every tenth bar. The strays are
@@ -32,6 +32,21 @@ for time in $(awk '$2 > 0.3 { print $1 }' drips.txt | tail -n 15 | head -n 12); 
   od -An -v -j"$offset" -N8820 -td2 -w2 waltz.wav | awk '$1 > 500 { heard = 1 } END { exit !heard }'
 done
 
+# The MIDI file and the stems change nothing else, and can go outside the working folder.
+elsewhere=$(mktemp -d)
+trap 'rm -r "$elsewhere"' EXIT
+"$PROGRAM" drips.txt --wav again.wav --svg again.svg --midi "$elsewhere/tap.mid" \
+  --stems "$elsewhere/tap" > again.txt
+cmp waltz.wav again.wav
+cmp waltz.svg again.svg
+grep -q '^MIDI notes: drips 2700, strays 90, ' again.txt
+grep -v '^MIDI notes: ' again.txt | cmp - report.txt
+[ "$(grep -ao 'Bar [0-9]' "$elsewhere/tap.mid" | wc -l)" -eq 900 ]
+for stem in drips bass chords; do
+  cmp -n 44 waltz.wav "$elsewhere/tap-$stem.wav"
+  [ "$(wc -c < "$elsewhere/tap-$stem.wav")" -eq $((data_bytes + 44)) ]
+done
+
 # With two splashes after each drip, the findings are the same, and every splash is charted.
 awk '{ print; printf "%.3f 0.1\n%.3f 0.05\n", $1 + 0.02, $1 + 0.04 }' drips.txt > splashing.txt
 "$PROGRAM" splashing.txt --splash 0.04 > splashing-report.txt
@@ -43,7 +58,9 @@ grep -qx "Splashes left out of the pulse: $((2 * drips))." splashing-report.txt
 # The list is safe when it's redirected to standard input, or behind a link.
 cp drips.txt original.txt
 ln -s drips.txt link.txt
-for command in '- --svg drips.txt' 'link.txt --wav drips.txt' 'drips.txt --wav link.txt'; do
+ln -s drips.txt link-chords.wav
+for command in '- --svg drips.txt' 'link.txt --wav drips.txt' 'drips.txt --wav link.txt' \
+  '- --midi link.txt' 'drips.txt --stems link'; do
   code=0
   "$PROGRAM" $command < drips.txt 2> error.txt || code=$?
   [ "$code" -eq 2 ]
@@ -64,9 +81,10 @@ mkdir folder
 ln -s folder linked-folder
 ln -s ../new folder/near
 ln -s folder/near far
+ln -s new far-bass.wav
 ln waltz.svg hard
 for outputs in '--wav new --svg far' '--wav far --svg folder/near' '--wav hard' \
-  '--wav folder/new --svg linked-folder/new'; do
+  '--wav folder/new --svg linked-folder/new' '--midi new --stems far'; do
   code=0
   "$PROGRAM" drips.txt $outputs 2> error.txt || code=$?
   [ "$code" -eq 2 ]
