@@ -116,10 +116,22 @@ fn is_one_file(first: Path, second: Path) -> Bool {
   io.is_within(one, other) and io.is_within(other, one)
 }
 
+fn Options.wav_path(self) -> Path { @wav?.path() else "waltz.wav" }
+
+fn Options.svg_path(self) -> Path { @svg?.path() else "waltz.svg" }
+
 table stem_path(name: Path, stem: Stem) -> Path {
   _ | :drips  => "{name}-drips.wav"
   _ | :bass   => "{name}-bass.wav"
   _ | :chords => "{name}-chords.wav"
+}
+
+spec fn is_asked_for(path: Path, options: Options) -> Bool {
+  path == options.wav_path()
+    or path == options.svg_path()
+    or (options.midi is some(file) and path == file.path())
+    or (options.stems is some(name)
+      and any stem in Stem.all { path == stem_path(name.path(), stem) })
 }
 
 fn run(options: Options) {
@@ -134,10 +146,21 @@ fn run(options: Options) {
       and wanted?.beats == options.meter
   }
 
-  // All three outputs are made from that one analysis, and the sound from all of its notes.
+  // Every output is made from that one analysis, and whatever is played from all of its notes.
   claim analysis.analyze.calls.size <= 1
   claim before sound.write_wav(notes, _) {
     last analysis.analyze returned found
+      and identical(notes, music.drip_notes(found.chart) + music.accompaniment(found.chart))
+  }
+
+  claim before sound.write_stem(notes, _, _) {
+    last analysis.analyze returned found
+      and identical(notes, music.drip_notes(found.chart) + music.accompaniment(found.chart))
+  }
+
+  claim before midi.encode(charted, notes) {
+    last analysis.analyze returned found
+      and identical(charted, found.chart)
       and identical(notes, music.drip_notes(found.chart) + music.accompaniment(found.chart))
   }
 
@@ -153,9 +176,18 @@ fn run(options: Options) {
     sound.write_wav called and picture.svg called and report.text called
   }
 
+  // The limits allow any path, so this is what keeps a run to the files that it was asked for.
+  claim before io.save_with(path, _, _) { is_asked_for(path, options) }
+
+  // Nothing is saved until the outputs are known to be apart, and MIDI to hold the piece.
+  claim before io.save_with(path, _, _) {
+    (any check_apart(outputs) returned _ {
+      any output in outputs { output.1 == path }
+    }) and (options.midi is none or midi.encode returned _)
+  }
+
   input = read_input(options.file.path())
-  wav: Path = options.wav?.path() else "waltz.wav"
-  svg: Path = options.svg?.path() else "waltz.svg"
+  (wav, svg) = (options.wav_path(), options.svg_path())
   var outputs: List<(Output, Path)> = [(:sound, wav), (:chart, svg)]
   if options.midi is some(file) { outputs.push((:midi, file.path())) }
   if options.stems is some(name) {

@@ -84,9 +84,16 @@ fn note_events(track: Track, notes: [Note], map: TempoMap) -> List<Event> {
   events
 }
 
+spec fn as_struck(notes: [Note]) -> [(Int, Int, F64)] {
+  notes.map(note => (note.start, note.pitch, note.loudness))
+}
+
 // Returns one voice's notes in order, each cut short if its pitch starts again. Of those that start
 // together the loudest comes last, so that it's the one that rings on.
 fn part_of(notes: [Note], voice: Voice) -> List<Note> {
+  // No note is lost, repeated, moved or changed in pitch or loudness.
+  claim is_permutation(as_struck(result), as_struck(notes.filter(note => note.voice == voice)))
+
   var part = notes.filter(note => note.voice == voice), next_starts = Map<Int, Int>()
   part.sort_by(note => (note.start, note.loudness))
   for edit note in reverse part {

@@ -20,12 +20,84 @@ pub data Change { tick: Int, time: Int, quarter: Quarter }
 pub data Signature { tick: Int, count: Int, halvings: Int = 0 }
 
 pub type TempoMap { pub readonly changes: List<Change>, pub readonly signatures: List<Signature> }
+  claim keeps_time(@changes)
+
+// The changes start at 0, and the ticks from each to the next last exactly until the next's time.
+spec fn keeps_time(changes: [Change]) -> Bool {
+  changes.size > 0
+    and changes[0].tick == 0
+    and changes[0].time == 0
+    and every i in 1..changes.size { leads_to(changes[i - 1], changes[i].tick, changes[i].time) }
+}
+
+spec fn leads_to(change: Change, tick: Int, time: Int) -> Bool {
+  change.tick < tick
+    and (tick - change.tick) * change.quarter == (time - change.time) * ticks_per_quarter
+}
+
+// When a player reaches a tick, in 19,200ths of a microsecond. It sees only the ticks and the
+// tempos.
+spec fn played_at(changes: [Change], tick: Int) -> Int {
+  last = changes.last() else return 0
+  played_at(changes[..changes.size - 1], min(tick, last.tick))
+    + max(tick - last.tick, 0) * last.quarter
+}
+
+proof fn plays_from(changes: [Change], index: Int, tick: Int) {
+  require keeps_time(changes) and 0 <= index < changes.size and changes[index].tick <= tick
+  require every i in index + 1..changes.size { tick <= changes[i].tick }
+  claim played_at(changes, tick)
+    == changes[index].time * ticks_per_quarter
+      + (tick - changes[index].tick) * changes[index].quarter
+
+  last = changes.size - 1
+  if index < last {
+    plays_from(changes[..last], index, tick)
+  } else if last > 0 {
+    plays_from(changes[..last], last - 1, changes[last].tick)
+  }
+}
+
+proof fn runs_forward(changes: [Change], from: Int) {
+  require keeps_time(changes) and 0 <= from < changes.size
+  claim every i in from..changes.size {
+    changes[from].tick <= changes[i].tick and changes[from].time <= changes[i].time
+  }
+
+  decreases changes.size - from
+
+  if from + 1 < changes.size { runs_forward(changes, from + 1) }
+}
 
 data LeadIn { changes: List<Change>, signatures: List<Signature>, ticks: Int }
 
 pub data BeatTooLong { bar_number: Int }
 
+spec fn is_downbeat_from_zero(chart: Chart, beat: Int) -> Bool {
+  0 <= beat < chart.beats.size
+    and chart.beats[beat] >= 0
+    and (beat - chart.downbeat) % chart.meter.beats == 0
+}
+
 pub fn of(chart: Chart) -> TempoMap {
+  require chart.beats[chart.beats.size - 1] > 0  // as it is if there's any drip
+  claim fails
+    == any beat in 1..chart.beats.size { chart.beats[beat] - chart.beats[beat - 1] > 16_777_215 }
+
+  // From a downbeat that isn't before time 0, each beat is one quarter note at its own tempo.
+  claim if succeeds {
+    every downbeat in 0..chart.beats.size - 1 {
+      if is_downbeat_from_zero(chart, downbeat) {
+        every beat in downbeat..chart.beats.size - 1 {
+          at = result.changes.size - (chart.beats.size - 1 - beat)
+          at >= 0
+            and result.changes[at].time == chart.beats[beat]
+            and result.changes[at].quarter == chart.beats[beat + 1] - chart.beats[beat]
+        }
+      }
+    }
+  }
+
   check_beats(chart)
   beats = chart.beats
   first = first_downbeat(chart)
@@ -44,17 +116,18 @@ pub fn of(chart: Chart) -> TempoMap {
 }
 
 fn check_beats(chart: Chart) {
-  for index, bar in chart.bars {
-    for beat in bar.first_beat..bar.end_beat {
-      if chart.beats[beat + 1] - chart.beats[beat] > longest_quarter {
-        fail BeatTooLong { bar_number: chart.bar_number(index) }
-      }
+  for beat in 1..chart.beats.size {
+    if chart.beats[beat] - chart.beats[beat - 1] > longest_quarter {
+      index = chart.bars.partition_point(bar => bar.end_beat < beat)
+      fail BeatTooLong { bar_number: chart.bar_number(index) }
     }
   }
 }
 
 // Returns the first downbeat that isn't before time 0, or if there's none, the end of the beats.
 fn first_downbeat(chart: Chart) -> Int {
+  claim every beat in 0..result { not is_downbeat_from_zero(chart, beat) }
+
   for beat in 0..chart.beats.size - 1 {
     if chart.count_of(beat) == 0 and chart.beats[beat] >= 0 { return beat }
   }
@@ -107,6 +180,14 @@ fn short_lead_in(length: Int, pace: Int, per_bar: Int) -> LeadIn {
 pub fn TempoMap.tick_at(self, time: Int) -> Int {
   require time >= 0
 
-  change = @changes[@changes.partition_point(each => each.time <= time) - 1]
-  change.tick + ((time - change.time) * ticks_per_quarter + change.quarter / 2) / change.quarter
+  // It's within half a millisecond, however long the piece.
+  claim (played_at(@changes, result) - time * ticks_per_quarter).abs() <= 500 * ticks_per_quarter
+
+  index = @changes.partition_point(each => each.time <= time) - 1
+  change = @changes[index]
+  tick =
+    change.tick + ((time - change.time) * ticks_per_quarter + change.quarter / 2) / change.quarter
+  proof if index + 1 < @changes.size { runs_forward(@changes, index + 1) }
+  proof plays_from(@changes, index, tick)
+  tick
 }
