@@ -58,17 +58,6 @@ proof fn plays_from(changes: [Change], index: Int, tick: Int) {
   }
 }
 
-proof fn runs_forward(changes: [Change], from: Int) {
-  require keeps_time(changes) and 0 <= from < changes.size
-  claim every i in from..changes.size {
-    changes[from].tick <= changes[i].tick and changes[from].time <= changes[i].time
-  }
-
-  decreases changes.size - from
-
-  if from + 1 < changes.size { runs_forward(changes, from + 1) }
-}
-
 data LeadIn { changes: List<Change>, signatures: List<Signature>, ticks: Int }
 
 pub data BeatTooLong { bar_number: Int }
@@ -187,7 +176,6 @@ pub fn TempoMap.tick_at(self, time: Int) -> Int {
   change = @changes[index]
   tick =
     change.tick + ((time - change.time) * ticks_per_quarter + change.quarter / 2) / change.quarter
-  proof if index + 1 < @changes.size { runs_forward(@changes, index + 1) }
   proof plays_from(@changes, index, tick)
   tick
 }
