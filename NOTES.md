@@ -19,6 +19,7 @@ None.
 11. Played by its own tempo map, every note and bar line in the MIDI file is within a millisecond of
     its time in the WAV, however long the piece.
 12. Every drip has exactly one note in the MIDI file, and sounds in no stem but the drips'.
+13. If a run succeeds, every drip that I named with `--downbeat` is on count 1 of a bar.
 
 ## Other rules
 - Even without `--splash`, several drips within 37.5 ms of one another don't upset the pulse.
@@ -43,8 +44,16 @@ None.
   use them. "Close" is 1/12 of a beat for halves and thirds, 1/16 for quarters and 1/24 for sixths.
 - Several drips can share a subdivision. The printed chart has room for two in a column, and puts
   the rest on lines below. The SVG stacks drops that would hide one another, and the row grows.
-- A pause of six beats or more is given a beat less, or up to two more, so that the accents after it
-  fall on downbeats.
+- A pause of six beats or more is given a beat less, or up to two more, so that the named drips
+  after it fall on downbeats, or the accents if that stretch has no named drip.
+- Named drips with no such pause between them have to be a whole number of bars apart, or the later
+  one is refused. No bar is shortened and no other meter is chosen to fit them.
+- A `--downbeat` time is rounded to the microsecond, as the list's times are. One that's past the end
+  of the list, however far, has no drip near it, so its exit code is 1.
+- Only one unusable downbeat is reported: the earliest that has no drip near it, or else the earliest
+  that can't begin a bar. A bad line or too few drips is reported first.
+- `--downbeat` never changes the grid, or which subdivision a drip is on within its beat. But a splash
+  that falls in a pause is charted by that pause's new beats.
 - The music is in D minor. The bass plays on the downbeat, and on the third beat of four, and chords
   play on the other beats. The last bar has just a held chord with its bass, on its first beat that
   isn't before time 0.
