@@ -1,12 +1,19 @@
 // Finds the pulse, then the meter, and charts the drips by them.
 import ./chart { Chart }
-import ./drips { Drip }
+import ./downbeats { Seconds }
+import ./drips { Drip, Time }
 import ./grid
 import ./meter { Fit, Meter, Verdict }
 import ./pulse { Tempo }
 import ./splashes
 
-pub data Analysis { tempos: List<Tempo>, fits: List<Fit>, verdict: Verdict, chart: Chart }
+pub data Analysis {
+  tempos: List<Tempo>,
+  fits: List<Fit>,
+  verdict: Verdict,
+  chart: Chart,
+  named: List<Time> = [],  // the times of the drips that were named as downbeats
+}
 
 // Whether the chart has these beats, and the grid that the drips other than splashes give them.
 // Only splashes can make the beats go on any longer.
@@ -16,8 +23,9 @@ spec fn is_charted_on(charted: Chart, beats: [Int], unsplashed: [Drip]) -> Bool 
     and charted.division == grid.choose_division(unsplashed, beats)
 }
 
-// The chart is in the meter that's `wanted`, or else in the best.
-pub fn analyze(drips: [Drip], wanted: Meter? = none) -> Analysis {
+// The chart is in the meter that's `wanted`, or else in the best. A bar begins with each drip
+// that's `asked` for by its time.
+pub fn analyze(drips: [Drip], wanted: Meter? = none, asked: [Seconds] = []) -> Analysis {
   claim if succeeds { identical(result.chart.drips, drips) }
   claim if succeeds {
     result.chart.meter == (wanted else result.verdict.best.meter)
@@ -28,24 +36,26 @@ pub fn analyze(drips: [Drip], wanted: Meter? = none) -> Analysis {
       and meter.is_fair(result.verdict, result.fits)
   }
 
-  // The bars begin where their meter was heard to.
-  claim if succeeds {
+  // Unless any are asked for, the bars begin where their meter was heard to.
+  claim if succeeds and asked.is_empty() {
     every fit in result.fits {
       if fit.meter == result.chart.meter { fit.downbeat == result.chart.downbeat }
     }
   }
 
-  // Whenever there's a pulse without the splashes, that's what is weighed and charted.
+  // Whenever there's a pulse without the splashes, that's what is weighed and charted, unless a
+  // downbeat is refused.
   spec unsplashed = drips.filter(drip => not drip.is_splash)
   claim if pulse.find(unsplashed) returns found {
-    succeeds
-      and identical(result.tempos, found.tempos)
-      and result.fits == meter.weigh(unsplashed, found.beats)
-      and is_charted_on(
-        result.chart,
-        meter.align(unsplashed, found.beats, result.chart.meter),
-        unsplashed,
-      )
+    (not asked.is_empty() and fails downbeats.Unusable)
+      or succeeds
+        and identical(result.tempos, found.tempos)
+        and result.fits == meter.weigh(unsplashed, found.beats)
+        and is_charted_on(
+          result.chart,
+          meter.align(unsplashed, found.beats, result.chart.meter, result.named).beats,
+          unsplashed,
+        )
   }
 
   sources = splashes.leave_out(drips)
@@ -53,6 +63,10 @@ pub fn analyze(drips: [Drip], wanted: Meter? = none) -> Analysis {
   fits = meter.weigh(sources, found.beats)
   verdict = meter.judge(fits)
   fit = fits.first_where(fit => fit.meter == wanted) else verdict.best
-  beats = meter.align(sources, found.beats, fit.meter)
-  Analysis { tempos: found.tempos, fits, verdict, chart: chart.lay_out(drips, beats, fit) }
+  named = downbeats.name(sources, asked)
+  times = named.map(each => each.time)
+  aligned = meter.align(sources, found.beats, fit.meter, times)
+  charted = chart.lay_out(drips, aligned.beats, Fit { ..fit, downbeat: aligned.downbeat })
+  downbeats.check(charted, named)
+  Analysis { tempos: found.tempos, fits, verdict, chart: charted, named: times }
 }

@@ -1,4 +1,7 @@
-import ./taps { Splash, any_drips, with_splashes }
+import ./downbeats { Unusable }
+import ./drips { in_seconds }
+import ./phrases
+import ./taps { Splash, any_drips, at, with_splashes }
 
 test "splashes change nothing that's found, and the beats go on just far enough to reach them" (
   waits: List<u16>,
@@ -19,4 +22,82 @@ test "splashes change nothing that's found, and the beats go on just far enough 
   expect after.starts_with(before)
   for beat in before.size..after.size { expect after[beat] - after[beat - 1] == pace }
   expect after.size == before.size or all[all.size - 1].time >= after[after.size - 2] - pace / 12
+}
+
+fn count_at(charted: Chart, time: Int) -> Int? {
+  spot = charted.spots[try charted.drips.find_where(drip => drip.time == time)]
+  if spot.part == 0 { charted.count_of(spot.beat) + 1 } else { none }
+}
+
+// A tap with a few half beats, strays and pauses, and with doubles that are just ahead of a beat.
+fn pausing_tap(steps: [u8]) -> List<Drip> {
+  var heard = List<Drip>(), time = 1.0
+  for step in steps.first_items(24) + [5, 6, 7, 8] {
+    time += if step % 8 == 0 { F64(step) * 0.03 + 2.5 } else { 0.5 }
+    if step % 8 == 1 { heard.push(at(time - 0.02, 0.2)) }
+    if step % 16 == 2 { heard.push(at(time - 0.25, 0.2)) }
+    if step % 16 == 10 { heard.push(at(time - 0.16, 0.2)) }
+    heard.push(at(time, F64(step % 3 + 1) / 3.0))
+  }
+
+  heard
+}
+
+test "each stretch is counted from its named drips, or else as it was, or the run is refused" (
+  steps: List<u8>,
+  picks: List<u8>,
+  wanted: Meter?,
+) {
+  heard = pausing_tap(steps)
+  times = picks.first_items(each(1, 2, 4)).map(pick => heard[Int(pick) % heard.size].time)
+  plain = analyze(heard, wanted)
+  per_bar = plain.chart.meter.beats
+
+  // The stretches are numbered by the pauses before them.
+  pulse_beats = pulse.find(heard).beats
+  starts = phrases.split(heard, pulse_beats).map(phrase => pulse_beats[phrase.first_beat])
+  stretches = Map.of(heard, drip => (drip.time, starts.count(start => start <= drip.time)))
+  is_usable = times.all(
+    one => count_at(plain.chart, one) is not none
+      and times.all(
+        other => stretches.get(one) != stretches.get(other)
+          or count_at(plain.chart, one) == count_at(plain.chart, other)
+      )
+  )
+
+  found = analyze(heard, wanted, times.map(time => in_seconds(time))) catch Unusable { .. } {
+    expect not is_usable
+    return
+  }
+
+  expect is_usable and times.all(time => count_at(found.chart, time) == 1)
+  expect (found.tempos, found.fits, found.verdict) == (plain.tempos, plain.fits, plain.verdict)
+  expect (found.chart.meter, found.chart.division) == (plain.chart.meter, plain.chart.division)
+  for i, drip in heard {
+    (before, after) = (plain.chart.spots[i], found.chart.spots[i])
+    leader = times.first_where(time => stretches.get(time) == stretches.get(drip.time))
+    shift = (count_at(plain.chart, leader else -1) else 1) - 1
+    expect found.chart.count_of(after.beat)
+      == (plain.chart.count_of(before.beat) - shift).floor_mod(per_bar)
+    expect after.part == before.part
+    expect found.chart.beats[after.beat] == plain.chart.beats[before.beat]
+  }
+}
+
+test "splashes change nothing about the bars that a named drip gives" (
+  steps: List<u8>,
+  pick: u8,
+  added: List<Splash>,
+) {
+  heard = pausing_tap(steps)
+  all = with_splashes(heard, added, 1)
+  asked: List<Seconds> = [in_seconds(heard[Int(pick) % heard.size].time) + 0.04]
+  plain = analyze(heard, none, asked) catch Unusable(refusal) {
+    expect analyze(all, none, asked) fails Unusable(again) and again == refusal
+    return
+  }
+
+  found = analyze(all, none, asked)
+  expect found.named == plain.named and found.chart.downbeat == plain.chart.downbeat
+  expect found.chart.beats.starts_with(plain.chart.beats)
 }

@@ -1,5 +1,7 @@
-// Finds the drips that were named as downbeats.
+// Finds the drips that were named as downbeats, and refuses any that can't begin a bar.
+import ./chart { Chart }
 import ./drips { Drip, Time, in_seconds, second }
+import ./grid
 
 // A time that was given with --downbeat.
 pub type Seconds = F64 where 0.0 <= it and it.is_finite(), "must be a number of seconds, 0 or more"
@@ -10,17 +12,27 @@ const reach = second / 20
 // The time that was asked for, and that of the drip that it names.
 pub data Named { asked: Seconds, time: Time }
 
-pub type Obstacle = no_drip
+pub type Obstacle =
+  | no_drip
+  | stray(drip: Time)
+  | between_beats(drip: Time)
+  | out_of_step(drip: Time, count: Int, earlier: Time)
 
 pub data Unusable { asked: Seconds, obstacle: Obstacle }
 
 pub fn Unusable.message(self) -> Text {
   why = match @obstacle {
     :no_drip => "no drip that isn't a splash is within 0.05 seconds of it"
+    :stray(drip) => "the drip at {time_text(drip)} is a stray, and not on a beat"
+    :between_beats(drip) => "the drip at {time_text(drip)} is between beats"
+    :out_of_step(drip, count, earlier) =>
+      "the drip at {time_text(drip)} is on count {count} if a bar begins at {time_text(earlier)}"
   }
 
   "the downbeat at {@asked} can't be used: {why}"
 }
+
+pub fn time_text(time: Time) -> Text { in_seconds(time).to_fixed(3) }
 
 // Returns the drips that the times name, in order and once each. The drips have to be in order, and
 // without their splashes.
@@ -41,4 +53,19 @@ fn name_one(drips: [Drip], asked: Seconds) -> Named {
   }
 
   fail Unusable { asked, obstacle: :no_drip }
+}
+
+// Fails unless each of the named drips is on count 1.
+pub fn check(chart: Chart, named: [Named]) {
+  for i, Named { asked, time } in named {
+    spot = grid.locate(time, chart.beats, chart.division)
+    part = spot.part else fail Unusable { asked, obstacle: :stray(time) }
+    if part != 0 { fail Unusable { asked, obstacle: :between_beats(time) } }
+
+    // A phrase's bars are counted from its first named drip, so this is a later one in its phrase.
+    count = chart.count_of(spot.beat) + 1
+    if count != 1 {
+      fail Unusable { asked, obstacle: :out_of_step(time, count, named[i - 1].time) }
+    }
+  }
 }

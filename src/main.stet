@@ -1,7 +1,9 @@
 import cli
 import file_details
 import io
+import system
 import ./analysis
+import ./downbeats
 import ./drips
 import ./meter { Meter }
 import ./midi
@@ -232,6 +234,8 @@ fn main() -> u8 {
     return match e {
       drips.BadLine(line) => io.report(1, "waltz: line {line.number}: {line.mistake.message}")
       pulse.NoPulse(_) => io.report(1, "waltz: too few separate drips to find a pulse")
+      downbeats.Unusable(downbeat) =>
+        io.report(1, "waltz: {system.unquoted_line(downbeat.message())}")
       tempo_map.BeatTooLong(beat) => io.report(
         1,
         "waltz: bar {beat.bar_number} has a beat of over 16.777215 seconds, which MIDI can't hold",

@@ -20,6 +20,9 @@ pub data Fit { meter: Meter, score: Score, downbeat: Size } where downbeat < met
 // The rivals are the other meters that score nearly as well as the best.
 pub data Verdict { best: Fit, rivals: List<Fit> }
 
+// Beats that whole bars run through, and the first of them that begins one.
+pub data Alignment { beats: List<Int>, downbeat: Size }
+
 const nearly_alike = 8
 
 // The best has the highest score, and its rivals are exactly the other meters within 8 points.
@@ -50,11 +53,17 @@ pub fn weigh(drips: [Drip], beats: [Int]) -> List<Fit> {
   Meter.all.map(meter => fit(meter, heard))
 }
 
-// Returns the beats with each pause made to fit, so that the meter's bars can run through it.
-pub fn align(drips: [Drip], beats: [Int], meter: Meter) -> List<Int> {
+// Returns the beats with each pause made to fit, so that the meter's bars can run through it. A
+// phrase goes by the first of the drips at the `named` times that it has, or else by its accents.
+pub fn align(drips: [Drip], beats: [Int], meter: Meter, named: [Int]) -> Alignment {
   found = phrases.split(drips, beats)
-  downbeats = accents_by_phrase(found, drips, beats).map(heard => best_downbeat(meter, heard))
-  phrases.join(found, downbeats, beats, meter.beats)
+  heard = accents_by_phrase(found, drips, beats)
+  downbeats = List.filled_by(found.size, i => {
+    beat = found[i].named_beat(named, beats) else return best_downbeat(meter, heard[i])
+    beat % meter.beats
+  })
+
+  Alignment { beats: phrases.join(found, downbeats, beats, meter.beats), downbeat: downbeats[0] }
 }
 
 fn accents_by_phrase(found: [Phrase], drips: [Drip], beats: [Int]) -> List<List<F64>> {

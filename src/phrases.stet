@@ -1,6 +1,7 @@
 // Splits the beats where the tap pauses. Nobody can know how many beats a pause held, so each
 // phrase finds its own downbeat, and the pause is then made to fit.
 import ./drips { Drip }
+import ./grid
 import ./tracker { pause_beats }
 
 // The beats from `first_beat` up to `end_beat`.
@@ -19,6 +20,17 @@ pub fn split(drips: [Drip], beats: [Int]) -> List<Phrase> {
   }
 
   phrases + [Phrase { first_beat, end_beat: beats.size - 1 }]
+}
+
+// Returns the beat that the phrase's first named drip is on, counting from the phrase's start. The
+// drips' times have to be in order.
+pub fn Phrase.named_beat(self, named: [Int], beats: [Int]) -> Int? {
+  time = try named.get(named.partition_point(each => each < beats[@first_beat]))
+  if time >= beats[@end_beat] { return none }
+
+  // A drip that's a little early is on the next beat, even if that's the first of a pause. Any grid
+  // that puts it on a beat agrees with halves about which.
+  grid.locate(time, beats, :halves).beat - @first_beat
 }
 
 // Gives each pause a beat less, or one or two more, so that every phrase's downbeats fall in line

@@ -12,6 +12,15 @@ test "a pause is stretched or squeezed, and the phrases' own beats don't move" {
     == [0, 60, 120, 192, 264, 336, 408, 480, 540, 600]
 }
 
+test "a named drip that's a little early is on the next beat, at either end of a pause" {
+  beats = List.filled_by(13, beat => beat * 1_000_000)
+  heard = [0.0, 1.0, 1.98, 8.98, 10.0, 11.0].map(time => at(time))
+  found = split(heard, beats)
+  expect found == [Phrase { first_beat: 0, end_beat: 2 }, Phrase { first_beat: 8, end_beat: 12 }]
+  expect found.map(phrase => phrase.named_beat([1_980_000], beats)) == [2, none]
+  expect found.map(phrase => phrase.named_beat([8_980_000, 11_000_000], beats)) == [none, 1]
+}
+
 test "the strong drips stay on the downbeat after a pause of any length" {
   phrase = Tap { beat_count: 18, last_period: 0.5 }.record(1).drips
   delay = each(12_300_000, 12_800_000, 13_300_000, 600_000_000)
