@@ -3,7 +3,7 @@ import file_details
 import io
 import system
 import ./analysis
-import ./downbeats
+import ./downbeats { Seconds }
 import ./drips
 import ./meter { Meter }
 import ./midi
@@ -24,6 +24,7 @@ data Options {
   stems: cli.File?,  // also save NAME-drips.wav, NAME-bass.wav and NAME-chords.wav
   meter: BeatsPerBar?,  // use this many beats in a bar, whichever scores best
   splash: Reach?,  // leave out of the pulse a drip this soon after one that's at least as strong
+  downbeats: List<Seconds>,  // begin a bar with the drip at this time
 }
 
 type BeatsPerBar = Int where 2 <= it <= 4
@@ -35,7 +36,8 @@ Options is cli.Cli {
   midi as "--midi FILE",
   stems as "--stems NAME",
   meter as "--meter BEATS",
-  splash as "--splash SECONDS"
+  splash as "--splash SECONDS",
+  downbeats as "--downbeat SECONDS"
 }
 
 // `identity` is of the file or the named pipe that was read, if that's known.
@@ -137,15 +139,17 @@ spec fn is_asked_for(path: Path, options: Options) -> Bool {
 }
 
 fn run(options: Options) {
-  // The drips that were read are analyzed, with the meter and the splashes that were asked for.
+  // The drips that were read are analyzed, with the meter, splashes and downbeats that were asked
+  // for.
   claim before drips.parse(text) { last read_input returned input and text == input.text }
-  claim before analysis.analyze(heard, wanted) {
+  claim before analysis.analyze(heard, wanted, asked) {
     last drips.parse returned parsed
       and identical(
         heard,
         if options.splash is some(reach) { splashes.mark(parsed, reach) } else { parsed },
       )
       and wanted?.beats == options.meter
+      and identical(asked, options.downbeats)
   }
 
   // Every output is made from that one analysis, and whatever is played from all of its notes.
@@ -202,7 +206,7 @@ fn run(options: Options) {
   wanted = Meter.all.first_where(each => each.beats == options.meter)
   var heard = drips.parse(input.text)
   if options.splash is some(reach) { heard = splashes.mark(heard, reach) }
-  found = analysis.analyze(heard, wanted)
+  found = analysis.analyze(heard, wanted, options.downbeats)
   notes = music.drip_notes(found.chart) + music.accompaniment(found.chart)
 
   // This comes first, so that nothing is saved if MIDI can't hold the piece.

@@ -1,6 +1,7 @@
 // Says what was found, and writes the chart as text.
 import ./analysis { Analysis }
 import ./chart { Bar, Chart }
+import ./downbeats
 import ./drips { in_seconds }
 import ./splashes
 
@@ -15,6 +16,11 @@ pub fn text(analysis: Analysis, counts_splashes: Bool = false, midi_summary: Tex
     "Tempos weighed: {tempos.join(", ")}",
     "Meters weighed: {meters.join(", ")}",
   ]
+
+  if not analysis.named.is_empty() {
+    times = analysis.named.map(time => downbeats.time_text(time))
+    lines.insert(3, "Downbeats as you asked: {times.join(", ")}.")
+  }
 
   if counts_splashes {
     count = analysis.chart.drips.count(drip => drip.is_splash)
