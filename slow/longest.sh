@@ -1,5 +1,5 @@
 #!/bin/sh
-# Runs the built program, $PROGRAM, on 13 hours of drips. With the stems, it takes over a minute
+# Runs the built program, $PROGRAM, on 13 hours of drips. With the stems, it takes a few minutes
 # and 17 GB of disk.
 set -eu
 folder=$(mktemp -d)
@@ -16,3 +16,9 @@ grep -q '^MIDI notes: drips 93601, strays 0, ' report.txt
 for stem in drips bass chords; do
   [ "$(wc -c < "tap-$stem.wav")" -eq "$(wc -c < waltz.wav)" ]
 done
+
+# Every bar can be named, here a beat after the accent.
+rm ./*.wav
+"$PROGRAM" drips.txt --midi tap.mid $(seq -f '--downbeat %.1f' 0.5 1.5 46800) > report.txt
+[ "$(grep '^Downbeats as you asked: ' report.txt | tr , '\n' | wc -l)" -eq 31200 ]
+[ "$(grep -c '| o \. o \. O \. |' report.txt)" -eq 31200 ]

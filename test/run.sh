@@ -55,6 +55,13 @@ grep -qx "Splashes left out of the pulse: $((2 * drips))." splashing-report.txt
 [ "$(sed 1,8d splashing-report.txt | tr -cd Oox | wc -c)" -eq $((3 * drips)) ]
 [ "$(grep -c '<title>drip ' waltz.svg)" -eq $((3 * drips)) ]
 
+# Naming the weak drip after each strong one, last first, moves every bar line by a beat.
+weak=$(awk '$2 == 0.4 && ++seen % 2 { print $1 }' drips.txt)
+"$PROGRAM" drips.txt $(printf -- '--downbeat %s\n' $weak | tac) > named-report.txt
+[ "$(sed -n 4p named-report.txt)" = "Downbeats as you asked: $(echo $weak | sed 's/ /, /g')." ]
+[ "$(grep -c '| o \. o \. O \. |' named-report.txt)" -eq 899 ]
+[ "$(sed -n 5,6p named-report.txt)" = "$(sed -n 4,5p report.txt)" ]
+
 # The list is safe when it's redirected to standard input, or behind a link.
 cp drips.txt original.txt
 ln -s drips.txt link.txt
