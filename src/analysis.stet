@@ -48,14 +48,32 @@ pub fn analyze(drips: [Drip], wanted: Meter? = none, asked: [Seconds] = []) -> A
   spec unsplashed = drips.filter(drip => not drip.is_splash)
   claim if pulse.find(unsplashed) returns found {
     (not asked.is_empty() and fails downbeats.Unusable)
-      or succeeds
+      or (succeeds
         and identical(result.tempos, found.tempos)
         and result.fits == meter.weigh(unsplashed, found.beats)
         and is_charted_on(
           result.chart,
           meter.align(unsplashed, found.beats, result.chart.meter, result.named).beats,
           unsplashed,
-        )
+        ))
+  }
+
+  // The named drips are just those that were asked for, passing over splashes.
+  claim if succeeds {
+    every seconds in asked {
+      any time in result.named { downbeats.is_named_by(time, seconds, unsplashed) }
+    }
+  }
+
+  claim if succeeds {
+    every time in result.named {
+      any seconds in asked { downbeats.is_named_by(time, seconds, unsplashed) }
+    }
+  }
+
+  // Each of them is on count 1.
+  claim if succeeds {
+    every time in result.named { downbeats.begins_a_bar(time, result.chart) }
   }
 
   sources = splashes.leave_out(drips)

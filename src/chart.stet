@@ -21,6 +21,9 @@ pub type Chart {
   claim every bar in @bars { 0 <= bar.first_beat < bar.end_beat < @beats.size }
   claim @spots.size == @drips.size
     and every i, drip in @drips { grid.is_true_spot(@spots[i], drip.time, @beats, @division) }
+  claim every i, drip in @drips {
+    grid.covers(@beats, drip.time) and @spots[i] == grid.locate(drip.time, @beats, @division)
+  }
 
   // Each drip is shown once, in the bar that has its beat.
   claim every drip in 0..@drips.size { times_shown(@bars, drip) == 1 }

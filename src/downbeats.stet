@@ -34,15 +34,49 @@ pub fn Unusable.message(self) -> Text {
 
 pub fn time_text(time: Time) -> Text { in_seconds(time).to_fixed(3) }
 
+spec fn is_in_order(drips: [Drip]) -> Bool {
+  every i, drip in drips {
+    every later in i..drips.size { drip.time <= drips[later].time }
+  }
+}
+
+// Whether a drip fell at this time, no more than 0.05 seconds from the one asked for, and every
+// other is further from that, or as near and later.
+pub spec fn is_named_by(time: Int, asked: F64, drips: [Drip]) -> Bool {
+  (asked * 1e6).round().to_int() is some(wanted)
+    and (time - wanted).abs() <= 50_000
+    and (any drip in drips { drip.time == time })
+    and every drip in drips {
+      (drip.time - wanted).abs() > (time - wanted).abs()
+        or ((drip.time - wanted).abs() == (time - wanted).abs() and drip.time >= time)
+    }
+}
+
 // Returns the drips that the times name, in order and once each. The drips have to be in order, and
 // without their splashes.
 pub fn name(drips: [Drip], asked: [Seconds]) -> List<Named> {
+  require every i in 1..drips.size { drips[i - 1].time <= drips[i].time }
+  claim if succeeds {
+    every seconds in asked {
+      any named in result { is_named_by(named.time, seconds, drips) }
+    }
+  }
+
+  claim if succeeds {
+    every named in result {
+      any seconds in asked { is_named_by(named.time, seconds, drips) }
+    }
+  }
+
   var named = asked.sorted_by(seconds => seconds).map(seconds => name_one(drips, seconds))
   named.dedup_by(each => each.time)
   named
 }
 
 fn name_one(drips: [Drip], asked: Seconds) -> Named {
+  proved require is_in_order(drips)
+  claim if succeeds { is_named_by(result.time, asked, drips) }
+
   time = (asked * F64(second)).round().to_int(low: 0)
     else fail Unusable { asked, obstacle: :no_drip }
   after = drips.partition_point(drip => drip.time < time)
@@ -55,8 +89,21 @@ fn name_one(drips: [Drip], asked: Seconds) -> Named {
   fail Unusable { asked, obstacle: :no_drip }
 }
 
+// Whether the chart has every drip that fell at this time on the first beat of one of its bars.
+pub spec fn begins_a_bar(time: Int, chart: Chart) -> Bool {
+  every i, drip in chart.drips {
+    if drip.time == time {
+      chart.spots[i].part == 0 and (chart.spots[i].beat - chart.downbeat) % chart.meter.beats == 0
+    }
+  }
+}
+
 // Fails unless each of the named drips is on count 1.
 pub fn check(chart: Chart, named: [Named]) {
+  claim if succeeds {
+    every each in named { begins_a_bar(each.time, chart) }
+  }
+
   for i, Named { asked, time } in named {
     spot = grid.locate(time, chart.beats, chart.division)
     part = spot.part else fail Unusable { asked, obstacle: :stray(time) }
