@@ -75,3 +75,88 @@ It also happens at the start, and through `--downbeat`:
 - Odd `--downbeat` values, line endings, headings and extreme strengths. Folders and devices as
   outputs, and the program's own outputs as input.
 - 400,000 drips over 13 hours with `--midi` took 79 seconds, and 100,000 drips at one time took 20.
+
+## 2027-01-07, a second review, of 3e97802
+
+Three more bugs. The code is as it was for the review above, so its two bugs and its questions stand.
+Below, `waltz` again stands for `tmp/main - --wav /dev/null`.
+
+### Bug 3. A long list that bash feeds in with `<<<` or `<<` can be overwritten
+
+    seq -f '%.3f 0.5' 1 0.5 3000 > list.txt
+    waltz --svg list.txt <<< "$(cat list.txt)"
+
+- **Right:** exit code 2 and the list untouched, as with `cat list.txt | waltz --svg list.txt`. NOTES.md's
+  rule 7 is "My list of drips is never overwritten, by any output", and a piped run is only to replace
+  an empty file or an earlier output.
+- **Seen:** exit code 0, and list.txt is now the SVG. `--wav` and `--midi` destroy it too.
+
+It takes a slip in an output's name, and a long list. In bash 5.2 this one, of 76 KB, is lost. With
+`2000` for `3000` it's 50 KB, and the same command is refused.
+
+### Bug 4. One hesitation gives steady drips elsewhere the wrong tempo
+
+    awk 'BEGIN{for(i=0;i<48;i++)print 1+i+(i>=24)*.5, i%3?.4:1}' | waltz
+
+That's a waltz of exactly one drip a second, but for one gap of 1.5 seconds in the middle.
+
+- **Right:** 60 bpm from the start, as its first 24 drips are by themselves. The first seven are a
+  second apart like the rest, and are 18 seconds or more from the hesitation. The band has to keep to
+  the drips' beat (rule 6).
+- **Seen:** "The pulse starts at 90 bpm and ends at 60", with no warning. Bars 1 to 3 are at 90 bpm,
+  with three drips on an `&` and a strong one on count 2, and bar 4 jumps to 60.
+
+The same waltz "starts at" 103 for 80 bpm, 51 for 40 and 45 for 30. More often, a hesitation halves the
+whole piece, again with no warning:
+- `awk 'BEGIN{for(i=0;i<48;i++)print 1+i*.5+(i>=24)*.25, i%3?.4:1}' | waltz` is at 60 bpm for 120. Its
+  bars are `O o o O o o` against `1 & 2 & 3 &`, so every second accent is between beats, though threes
+  score 100. `--downbeat 2.5`, a strong drip, is refused as "between beats".
+- `awk 'BEGIN{for(i=0;i<48;i++)print 1+i*.5+(i>=24)*.2, i%4?(i%2?.4:.6):1}' | waltz` is at 60 bpm in twos.
+  Without the hesitation it's at 120 in fours.
+
+It doesn't need exact times. Of uneven, slowing taps with one gap of 1.35 to 1.65 beats, 23 in 60 had
+the wrong tempo in fours, and 2 or 3 in 60 in threes, in twos or with no accents. Without such a gap,
+none of 240 had.
+
+### Bug 5. Drips that are exactly on quarters of a beat are charted as thirds
+
+    awk 'BEGIN{for(i=0;i<24;i++){t=1+i*.6; print t, i%3?.6:1; if(i%3==0)print t+.45, .2}}' | waltz
+
+That's a dotted rhythm at 100 bpm. Each faint drip is exactly three quarters of the way through a beat.
+
+- **Right:** "on beats or their quarters", with bars of `O . . o o . . . o . . .`. NOTES.md gives the
+  grid that the drips "clearly use". These fit quarters exactly, and none is nearer a third than 50 ms.
+- **Seen:** "on beats or their thirds", with bars of `O . o o . . o . .`, just as for real triplets
+  (`t+.4`). With `t+.451`, a millisecond less exact, it's right.
+
+All 72 steady lists with drips at exactly 1/4, 3/4 or both were charted in thirds. With any slowing,
+all were right, so it's a typed or quantized list that suffers. The sound isn't affected.
+
+### For the owner to decide
+9. **Should a gap of under six beats be able to move the bar line?** If a waltz waits one extra beat,
+   as in `awk 'BEGIN{for(i=0;i<48;i++)print 1+i*.5+(i>=24)*.5, i%3?.4:1}'`, the accents of its first half
+   are all on count 3. Threes score 7, "nearly alike" with twos and fours at 0. `--downbeat 1 --downbeat
+   13.5` is refused, as README.md says, so only editing the times can mend it.
+10. **Should a handful of drips get a warning?** Drips at random times had a pulse, with no warning, in
+    29 of 40 lists of six, and in 19 of 40 lists of eight. No list of 20 or more had one.
+11. **Is a slow waltz with faint halves in twos?** At 40 bpm, with strengths 1, 0.5 and 0.5 and a drip of
+    0.2 on each half, it's 80 bpm in twos, with threes at 8. No option asks for the runner-up tempo.
+12. **Should Ctrl-C clean up?** Three seconds into an 11-hour piece, it left a hidden file of 1 GB,
+    `.waltz.wav.*.saving~`. The earlier WAV was kept, and the next save of that name removed the file.
+13. **Should a bare carriage return end a comment?** `1 1\n2 1\n3 1 # door\r4 1\r5 1\n6 1\n` is read as four
+    drips of the six, with no warning. Lists with only that line ending were refused.
+
+### What else was tried, and held
+- The list reached by a hard or soft link, `..`, a named pipe, `<(…)` and `/dev/stdin` was never
+  overwritten. Names that aren't UTF-8, two runs at once and a full output device did no harm.
+- Without `--downbeat`, 120 lists gave the same report, WAV, SVG, MIDI file and stems as 51f54e0, the
+  last commit before its ticket.
+- 300 lists of up to four stretches, with `--splash`, `--meter` and several downbeats at once, in any
+  order and up to 49 ms off. None was refused, and each named drip began a bar.
+- Taps that slow from 375 to 30 bpm or speed up from 6 to 120, jumps of tempo short of README.md's
+  limits, and times rounded to 0.1 seconds were followed. A jump of 60% at once can already halve what
+  came before, where README.md says about 70%. Most taps from 500 bpm up stay halved as they slow.
+- Reversing the lines or adding a second to each time changed no tempo or meter, in 150 lists with ties.
+- On one example, the stems' pitches are the MIDI file's, but for one drip that another overlaps, which
+  couldn't be measured. An SVG with a pickup, a pause and stacked drops looks right in a browser.
+  Nothing was listened to, and no editor was tried.
