@@ -10,7 +10,7 @@ None.
 4. Every full bar has the same number of beats: two, three or four.
 5. When two meters score nearly alike, I'm told of both.
 6. The bass and chords keep to the drips' beat as it drifts.
-7. My list of drips is never overwritten, by any output.
+7. My list of drips is never overwritten, by any output, however I feed it in.
 8. A list that could be just times with decimal commas is never read as times and strengths. The
    limit is that a point or a heading's comma is taken to mean that commas part the fields, even in
    `1.000,5` or `time, in seconds`.
@@ -62,8 +62,9 @@ None.
 - A drip rings on a note of its bar's chord, and a stronger one is lower and louder. A stray slides
   in pitch. A drip of strength 0 is still heard.
 - The WAV is 16-bit mono at 44.1 kHz, and starts at time 0 however late the first drip is.
-- Outputs replace any earlier files. But a list that's piped in could be from any file, so that run
-  only replaces one that's empty or begins with `RIFF`, `<svg` or `MThd`, as the outputs do.
+- Outputs replace any earlier files. But a list that's piped in, or given by `<<<` or `<<`, could be
+  from any file, so that run only replaces one that's empty or begins with `RIFF`, `<svg` or `MThd`,
+  as the outputs do. With `- < FILE`, neither that file nor a copy of it is replaced.
 - If two outputs name one file, by any path or link, nothing is saved and the exit code is 2. That's
   checked before the drips are parsed. But on a disk that ignores case, two new names that differ only
   in case are noticed only once the outputs are saved.

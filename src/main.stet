@@ -40,8 +40,9 @@ Options is cli.Cli {
   downbeats as "--downbeat SECONDS"
 }
 
-// `identity` is of the file or the named pipe that was read, if that's known.
-data Input { text: Text, identity: io.Stat? }
+// `identity` is of the file or the named pipe that was read, if that's known. A file that has no
+// name doesn't count, since it's only a copy, such as bash makes for `<<<` and `<<`.
+data Input { text: Text, identity: io.Stat?, is_stdin: Bool }
 
 fn Input.is_from_file(self) -> Bool { @identity?.kind == :file }
 
@@ -61,11 +62,15 @@ data SharedFile { first: Output, second: Output }
 
 fn read_input(path: Path?) -> Input {
   if path is some(named) {
-    return Input { text: io.read(named).utf8_lossy(), identity: io.stat(named) }
+    text = io.read(named).utf8_lossy()
+    has_name = file_details.metadata(named, follow: true) is some(found) and found.links > 0
+    return Input { text, identity: if has_name { io.stat(named) } else { none }, is_stdin: false }
   }
 
-  file = io.open_stdin() else return Input { text: io.read_stdin().utf8_lossy(), identity: none }
-  Input { text: file.read_all().utf8_lossy(), identity: file.stat() }
+  file = io.open_stdin()
+    else return Input { text: io.read_stdin().utf8_lossy(), identity: none, is_stdin: true }
+  identity = if file_details.metadata_of(file).links > 0 { file.stat() } else { none }
+  Input { text: file.read_all().utf8_lossy(), identity, is_stdin: true }
 }
 
 // The list of drips may be the only record of them.
@@ -96,6 +101,16 @@ fn check_not_input(output: Path, input: Input) {
   if not input.is_from_file() and target.kind == :file and not is_replaceable(output) {
     fail Clash.may_be_input
   }
+
+  // Standard input doesn't say which file is the list, and may be a copy that has a name.
+  if input.is_stdin and target.kind == :file and holds_list(output, input.text) {
+    fail Clash.output_is_input
+  }
+}
+
+// A shell may add or drop line ends at the end of a list.
+fn holds_list(path: Path, list: Str) -> Bool {
+  not is_replaceable(path) and io.read(path).utf8_lossy().trim_end() == list.trim_end()
 }
 
 // Whether a file is empty, or begins as one of our outputs does, which no list of drips can.
