@@ -783,3 +783,48 @@ test "the picture and the band follow a named downbeat" with scenarios {
     }
   })
 }
+
+// Returns a list in which drips of these strengths take turns, at these times.
+fn list_of(times: [F64], strengths: [F64]) -> Text {
+  var list = ""
+  for i, time in times {
+    list.add("{time.to_fixed(3)} {strengths[i % strengths.size]}\n")
+  }
+
+  list
+}
+
+fn steady(start: F64, period: F64, count: Int) -> List<F64> {
+  List.filled_by(count, i => start + period * F64(i))
+}
+
+fn expect_report(list: Str, expected: Str) {
+  with_tool(() => {
+    write_file("tap.txt", list)
+    expect run_command("tap.txt") == CommandResult { stdout: expected }
+  })
+}
+
+test "a dotted rhythm is charted on quarters" with scenarios {
+  expected = """
+    32 drips: 32 on beats or their quarters, and 0 stray.
+    The pulse starts at 100 bpm and ends at 100.
+    The beats group in threes.
+    Tempos weighed: 100 bpm (4.3), 200 bpm (2.2), 50 bpm (1.8)
+    Meters weighed: threes (100), twos (0), fours (0)
+
+     bar    start  bpm | 1 e & a 2 e & a 3 e & a | strays
+       1     1.00  100 | O . . o o . . . o . . . |
+       2     2.80  100 | O . . o o . . . o . . . |
+       3     4.60  100 | O . . o o . . . o . . . |
+       4     6.40  100 | O . . o o . . . o . . . |
+       5     8.20  100 | O . . o o . . . o . . . |
+       6    10.00  100 | O . . o o . . . o . . . |
+       7    11.80  100 | O . . o o . . . o . . . |
+       8    13.60  100 | O . . o o . . . o . . . |
+
+    """
+
+  beats = list_of(steady(1.0, 0.6, 24), [1.0, 0.6, 0.6])
+  expect_report(beats + list_of(steady(1.45, 1.8, 8), [0.2]), expected)
+}
