@@ -32,3 +32,40 @@ test "a finer grid has to beat luck, even if no drip is on a half" {
   drips = List.filled_by(90, beat => at(F64(beat) + offsets[beat % 6]))
   expect choose_division(drips, List.filled_by(91, beat => beat * 1_000_000)) == :halves
 }
+
+// Chooses for beats of 0.48 seconds, each with a drip this many 480ths of the way through it.
+fn division_at(offsets: [Int]) -> Division {
+  drips =
+    List.filled_by(offsets.size, i => Drip { time: (480 * i + offsets[i]) * 1000, strength: 1.0 })
+
+  choose_division(drips, List.filled_by(offsets.size + 2, beat => beat * 480_000))
+}
+
+test "a typed rhythm is charted just where its drips are" (picks: List<u8>) {
+  (division, bar) = each(
+    (Division.thirds, [160, 160]),
+    (:thirds, [160, 320]),
+    (:thirds, [320, 320]),
+    (:quarters, [120, 120]),
+    (:quarters, [120, 360]),
+    (:quarters, [360, 360]),
+  )
+
+  others = picks.first_items(4).map(pick => Int(pick) % division.parts * 480 / division.parts)
+  expect division_at(List.filled_by(each(12, 100), i => bar[i % 2]) + others) == division
+}
+
+// A drip from 120 to 150 is close to both the first quarter, at 120, and the first third, at 160.
+test "drips that thirds and quarters both hold get the nearer grid" (picks: List<(u8, Bool)>) {
+  drawn = [(u8(20), false); 8] + picks
+  offsets = drawn.map(((pick, _)) => 120 + Int(pick) % 31)
+  from_quarters = offsets.sum(offset => offset - 120)
+  from_thirds = offsets.sum(offset => 160 - offset)
+  mirrored = List.filled_by(drawn.size, i => if drawn[i].1 { 480 - offsets[i] } else { offsets[i] })
+  expect division_at(mirrored) == if from_quarters < from_thirds { :quarters } else { :thirds }
+}
+
+test "thirds win a tie, or if they hold a drip that quarters don't" {
+  expect division_at([130, 150, 140, 340, 330, 350]) == :thirds
+  expect division_at([360, 360, 360, 360, 360, each(320, 35)]) == :thirds
+}
