@@ -42,6 +42,9 @@ None.
   the best. One meter holds for the whole piece.
 - One grid serves the whole piece: halves, or else thirds, quarters or sixths if the drips clearly
   use them. "Close" is 1/12 of a beat for halves and thirds, 1/16 for quarters and 1/24 for sixths.
+- Thirds give way to quarters if those hold every drip that thirds do, and those drips' distances
+  from them, in seconds, add up to less. So thirds win a tie, or if they hold a drip that quarters
+  don't.
 - Several drips can share a subdivision. The printed chart has room for two in a column, and puts
   the rest on lines below. The SVG stacks drops that would hide one another, and the row grows.
 - A pause of six beats or more is given a beat less, or up to two more, so that the named drips

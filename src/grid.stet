@@ -111,9 +111,14 @@ pub fn locate(time: Int, beats: [Int], division: Division) -> Spot {
   if part == division.parts { Spot { beat: beat + 1, part: 0 } } else { Spot { beat, part } }
 }
 
+pub fn choose_division(drips: [Drip], beats: [Int]) -> Division {
+  division = least_lucky_division(drips, beats)
+  if division == :thirds and are_nearer_quarters(drips, beats) { :quarters } else { division }
+}
+
 // A fine grid would catch half of all strays by luck. So this chooses the one that catches the most
 // drips beyond what luck would, and keeps to halves unless another clearly beats both it and luck.
-pub fn choose_division(drips: [Drip], beats: [Int]) -> Division {
+fn least_lucky_division(drips: [Drip], beats: [Int]) -> Division {
   off_beat = drips.filter(drip => locate(drip.time, beats, :halves).part != 0)
   count = F64(off_beat.size)
   Division.all.min_by(division => {
@@ -124,4 +129,26 @@ pub fn choose_division(drips: [Drip], beats: [Int]) -> Division {
     beyond_luck = F64(caught) - count * share
     if division == :halves { -max(beyond_luck, 0.0) } else { count.sqrt() - beyond_luck }
   }) else panic("there are divisions")
+}
+
+// A quarter is close enough to a third to be caught by it. This says whether quarters hold every
+// drip that thirds do, and those drips lie nearer to them overall.
+fn are_nearer_quarters(drips: [Drip], beats: [Int]) -> Bool {
+  var gain = 0
+  for drip in drips {
+    from_third = shift(drip.time, beats, :thirds) else continue
+    from_quarter = shift(drip.time, beats, :quarters) else return false
+    gain += from_third - from_quarter
+  }
+
+  gain > 0
+}
+
+// How far a drip is from its subdivision, or none for a stray. It's in twelfths of a microsecond,
+// so that a tie is exact.
+fn shift(time: Int, beats: [Int], division: Division) -> Int? {
+  spot = locate(time, beats, division)
+  twelfths = (try spot.part) * 12 / division.parts
+  (start, end) = (beats[spot.beat], beats[spot.beat + 1])
+  ((time - start) * 12 - (end - start) * twelfths).abs()
 }
