@@ -828,3 +828,51 @@ test "a dotted rhythm is charted on quarters" with scenarios {
   beats = list_of(steady(1.0, 0.6, 24), [1.0, 0.6, 0.6])
   expect_report(beats + list_of(steady(1.45, 1.8, 8), [0.2]), expected)
 }
+
+test "a pause before the last drip doesn't change the tempo that the pulse ends at" with scenarios {
+  expected = """
+    13 drips: 13 on beats or their halves, and 0 stray.
+    The pulse starts at 120 bpm and ends at 120.
+    The beats group in threes.
+    Tempos weighed: 120 bpm (3.6), 60 bpm (1.8), 40 bpm (1.1)
+    Meters weighed: threes (100), fours (2), twos (1)
+
+     bar    start  bpm | 1 & 2 & 3 & | strays
+       1     1.00  120 | O . o . o . |
+       2     2.50  120 | O . o . o . |
+       3     4.00  120 | O . o . o . |
+       4     5.50  120 | O . o . o . |
+       5     7.00  144 | . . . . . . |
+       6     8.25  144 | . . . . . . |
+       7     9.50  120 | O .         |
+
+    """
+
+  expect_report(list_of(steady(1.0, 0.5, 12) + [9.5], [1.0, 0.4, 0.4]), expected)
+}
+
+test "a pause after the first drip doesn't change the tempo that the pulse starts at"
+    with scenarios {
+  expected = """
+    25 drips: 25 on beats or their halves, and 0 stray.
+    The pulse starts at 120 bpm and ends at 120.
+    The beats group in threes.
+    Tempos weighed: 120 bpm (4.0), 60 bpm (2.2), 40 bpm (1.6)
+    Meters weighed: threes (100), fours (1), twos (0)
+
+     bar    start  bpm | 1 & 2 & 3 & | strays
+       1     1.00  106 | O . . . . . |
+       2     2.70  100 | . . . . . . |
+       3     4.50  120 | O . o . o . |
+       4     6.00  120 | O . o . o . |
+       5     7.50  120 | O . o . o . |
+       6     9.00  120 | O . o . o . |
+       7    10.50  120 | O . o . o . |
+       8    12.00  120 | O . o . o . |
+       9    13.50  120 | O . o . o . |
+      10    15.00  120 | O . o . o . |
+
+    """
+
+  expect_report("1 1\n" + list_of(steady(4.5, 0.5, 24), [1.0, 0.4, 0.4]), expected)
+}
