@@ -1,8 +1,10 @@
 import random
 import ./charts { Mark }
+import ./downbeats { Seconds }
 import ./drips { Drip }
 import ./grid { Division }
 import ./meter { Fit, Meter }
+import ./picture
 import ./taps { Splash, any_drips, at, with_splashes }
 
 test "each drip is one symbol in the text" (waits: List<u16>, unit: u8, wanted: Meter?) {
@@ -178,4 +180,46 @@ test "every tempo in the report can be read back, at any pace" (pace: u8) {
   }
 
   expect chart_lines(found.chart).all(line => line.find('|') == 19)
+}
+
+// One to eight drips, and the pause that parts them from the rest of the tap.
+data Burst { size: u8, pause: u8 }
+
+// Returns how far its drips are from the drip across the pause, which lasts from 6 to 19 beats.
+fn Burst.beats(self) -> List<F64> {
+  List.filled_by(1 + Int(@size) % 8, i => 6.0 + F64(@pause) / 20.0 + F64(i))
+}
+
+test "a tap that keeps one tempo between its pauses starts and ends at it" (
+  before: Burst?,
+  after: List<Burst>,
+  pace: u8,
+  wanted: Meter?,
+  named: u8?,
+) {
+  bpm = 40 + Int(pace) % 100
+  var beats = List.filled_by(18, beat => 30.0 + F64(beat))
+  if before is some(burst) {
+    beats = burst.beats().reversed().map(beat => 30.0 - beat) + beats
+  }
+
+  for burst in after.first_items(2) {
+    last = beats[beats.size - 1]
+    beats.append(burst.beats().map(beat => last + beat))
+  }
+
+  heard = List.filled_by(beats.size, i => at(beats[i] * 60.0 / F64(bpm), [1.0, 0.4, 0.4][i % 3]))
+  var asked = List<Seconds>()
+  if named is some(pick) { asked.push(in_seconds(heard[Int(pick) % heard.size].time)) }
+  found = analysis.analyze(heard, wanted, asked)
+  sentence = "starts at {bpm} bpm and ends at {bpm}."
+  expect text(found).contains(sentence) and picture.svg(found).contains(sentence)
+}
+
+test "a tempo that changes across a pause is still reported, even for a few drips" {
+  (first, last) = each((3, 18), (18, 3), (18, 18))
+  heard = List.filled_by(first, i => at(0.5 * F64(i)))
+    + List.filled_by(last, i => at(15.3 + 0.55 * F64(i)))
+  expect tempo_sentence(analysis.analyze(heard, each(Meter.all)))
+    == "The pulse starts at 120 bpm and ends at 109."
 }
