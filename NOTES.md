@@ -20,6 +20,8 @@ None.
     its time in the WAV, however long the piece.
 12. Every drip has exactly one note in the MIDI file, and sounds in no stem but the drips'.
 13. If a run succeeds, every drip that I named with `--downbeat` is on count 1 of a bar.
+14. A tap that keeps one tempo apart from its pauses is said to start and end at that tempo. The
+    limit is that there have to be enough drips to find that tempo by, as README.md says.
 
 ## Other rules
 - Even without `--splash`, several drips within 37.5 ms of one another don't upset the pulse.
@@ -32,6 +34,10 @@ None.
   that, to meet its drip or to fit a pause.
 - A tempo is marked down for its distance from 100 bpm, and more steeply if it's fast. So a steady
   tap of over about 200 drips a minute is heard as subdivisions, even if its accents are in threes.
+- The pulse starts at the tempo of its first full bar, and ends at that of its last. A pause of six
+  beats or more isn't counted, from the drip before it to the drip after. If the first or last
+  stretch between pauses has no full bar, its own average is used. One that's under two beats long
+  is passed over, unless none is longer. If every drip is alone, both are the best tempo weighed.
 - A tempo is listed by its median, with decimals below 10 bpm.
 - A beat that a drip was matched to starts exactly with that drip. The first beat may start before 0.
 - If the best tempo scores under 1, the report says that there's no clear pulse, and goes on with it.

@@ -2,6 +2,7 @@
 import ./chart { Chart }
 import ./downbeats { Seconds }
 import ./drips { Drip, Time }
+import ./ends { Ends }
 import ./grid
 import ./meter { Fit, Meter, Verdict }
 import ./pulse { Tempo }
@@ -9,6 +10,7 @@ import ./splashes
 
 pub data Analysis {
   tempos: List<Tempo>,
+  ends: Ends,
   fits: List<Fit>,
   verdict: Verdict,
   chart: Chart,
@@ -86,5 +88,12 @@ pub fn analyze(drips: [Drip], wanted: Meter? = none, asked: [Seconds] = []) -> A
   aligned = meter.align(sources, found.beats, fit.meter, times)
   charted = chart.lay_out(drips, aligned.beats, Fit { ..fit, downbeat: aligned.downbeat })
   downbeats.check(charted, named)
-  Analysis { tempos: found.tempos, fits, verdict, chart: charted, named: times }
+  Analysis {
+    tempos: found.tempos,
+    ends: ends.measure(found, charted),
+    fits,
+    verdict,
+    chart: charted,
+    named: times,
+  }
 }

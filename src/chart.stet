@@ -11,7 +11,6 @@ pub type Chart {
   pub readonly drips: List<Drip>,
   pub readonly spots: List<Spot>,  // one for each drip
   pub readonly beats: Beats,
-  pub readonly pulse_end: Size,  // the beats from this one on are only there to reach splashes
   pub readonly division: Division,
   pub readonly meter: Meter,
   pub readonly downbeat: Size,  // the first beat that begins a bar. Any before it are a pickup.
@@ -54,7 +53,7 @@ spec fn times_shown(bars: [Bar], drip: Int) -> Int {
 // The pulse's beats have to cover every drip that isn't a splash.
 pub fn lay_out(drips: [Drip], pulse: Beats, fit: Fit) -> Chart {
   claim identical(result.drips, drips)
-  claim grid.carries_on(result.beats, pulse) and result.pulse_end == pulse.size - 1
+  claim grid.carries_on(result.beats, pulse)
   claim result.beats == pulse or drips.any(drip => drip.is_splash)
   claim result.division == grid.choose_division(splashes.leave_out(drips), pulse)
   claim result.meter == fit.meter and result.downbeat == fit.downbeat
@@ -64,16 +63,7 @@ pub fn lay_out(drips: [Drip], pulse: Beats, fit: Fit) -> Chart {
   beats = if last_splash is some(last) { grid.extend_to(pulse, last.time) } else { pulse }
   spots = drips.map(drip => grid.locate(drip.time, beats, division))
   bars = fill_bars(spots, beats.size - 1, fit)
-  Chart {
-    drips,
-    spots,
-    beats,
-    pulse_end: pulse.size - 1,
-    division,
-    meter: fit.meter,
-    downbeat: fit.downbeat,
-    bars,
-  }
+  Chart { drips, spots, beats, division, meter: fit.meter, downbeat: fit.downbeat, bars }
 }
 
 fn fill_bars(spots: [Spot], beat_count: Int, fit: Fit) -> List<Bar> {
@@ -108,13 +98,6 @@ pub fn Chart.bar_number(self, index: Int) -> Int {
 
 pub fn Chart.bpm(self, bar: Bar) -> F64 {
   60.0 * F64(bar.beat_count()) / drips.in_seconds(@beats[bar.end_beat] - @beats[bar.first_beat])
-}
-
-// Returns the bars without any beats that were added to reach splashes.
-pub fn Chart.pulse_bars(self) -> List<Bar> {
-  @bars
-    .filter(bar => bar.first_beat < @pulse_end)
-    .map(bar => Bar { ..bar, end_beat: min(bar.end_beat, @pulse_end) })
 }
 
 pub fn Chart.stray_count(self) -> Int { @spots.count(spot => spot.part is none) }

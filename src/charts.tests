@@ -2,9 +2,10 @@
 import ./analysis { Analysis }
 import ./chart { Chart }
 import ./drips { Drip }
+import ./ends { Ends }
 import ./grid { Division }
 import ./meter { Fit, Meter, Score }
-import ./pulse { Tempo }
+import ./pulse { Pulse, Tempo }
 import ./taps { at }
 
 // A drip is made on a subdivision, or as a stray just after the start of its beat.
@@ -68,7 +69,13 @@ pub fn scored(twos: Score, threes: Score, fours: Score) -> Analysis {
 
   verdict = meter.judge(fits)
   charted = chart.lay_out([at(0.0)], [0, 1_000_000], verdict.best)
-  Analysis { tempos: [Tempo { bpm: 60.0, score: 3.0 }], fits, verdict, chart: charted }
+  Analysis {
+    tempos: [Tempo { bpm: 60.0, score: 3.0 }],
+    ends: Ends { first_bpm: 60.0, last_bpm: 60.0 },
+    fits,
+    verdict,
+    chart: charted,
+  }
 }
 
 // Three bars of two beats, each with beats half as long again as the bar before. Returns them with
@@ -78,13 +85,10 @@ pub fn slowing(pace: u8) -> (Analysis, List<F64>) {
   beats = [0.0, 1.0, 2.0, 3.5, 5.0, 7.25, 9.5].map(firsts => at(firsts * first).time)
   heard = beats[..6].map(time => Drip { time, strength: 1.0 })
   bpms = [1.0, 1.5, 2.25].map(firsts => 60.0 / (firsts * first))
-  found = Analysis {
-    ..scored(0, 0, 0),
-    tempos: bpms.map(bpm => Tempo { bpm, score: 3.0 }),
-    chart: chart.lay_out(heard, beats, Fit { meter: :two, score: 0, downbeat: 0 }),
-  }
-
-  (found, bpms)
+  tempos = bpms.map(bpm => Tempo { bpm, score: 3.0 })
+  charted = chart.lay_out(heard, beats, Fit { meter: :two, score: 0, downbeat: 0 })
+  measured = ends.measure(Pulse { tempos, beats, stretches: [beats] }, charted)
+  (Analysis { ..scored(0, 0, 0), tempos, ends: measured, chart: charted }, bpms)
 }
 
 // Whether a tempo is written to two figures or more, and to the nearest whole number or better.

@@ -44,13 +44,7 @@ pub fn drips_sentence(chart: Chart) -> Text {
 }
 
 pub fn tempo_sentence(analysis: Analysis) -> Text {
-  chart = analysis.chart
-  pulse_bars = chart.pulse_bars()
-
-  // A short bar has too few beats to even out their jitter.
-  full_bars = pulse_bars.filter(bar => bar.beat_count() == chart.meter.beats)
-  bars = if full_bars.is_empty() { pulse_bars[..] } else { full_bars[..] }
-  (first, last) = (chart.bpm(bars[0]), chart.bpm(bars[bars.size - 1]))
+  (first, last) = (analysis.ends.first_bpm, analysis.ends.last_bpm)
   pulse = if analysis.tempos[0].is_faint() {
     "There's no clear pulse. The best guess"
   } else {

@@ -43,8 +43,9 @@ table Place      | tick: Int | chance: F64 {
   three_quarters | 9         | 0.05
 }
 
-// A drip that the beat accounts for. The tick counts from the first beat.
-pub data Landing { time: Int, tick: Int }
+// A drip that the beat accounts for. The tick counts from the first beat. If the beat resumes with
+// it, the time since the landing before says nothing about the tempo.
+pub data Landing { time: Int, tick: Int, resumes: Bool = false }
 
 // The score is for one drip, on average, against drips that fall at random.
 pub data Track { landings: List<Landing>, score: F64 }
@@ -203,7 +204,8 @@ fn Guess.branch(self, onset: Onset, parent: Int, edit guesses: List<Guess>) {
       }
     } else {
       filter = Filter.starting(time, period)
-      guesses.push(Guess { filter, latest: landing, landed, score: placed - period.ln(), parent })
+      latest = Landing { ..landing, resumes: true }
+      guesses.push(Guess { filter, latest, landed, score: placed - period.ln(), parent })
     }
   }
 }
