@@ -503,7 +503,7 @@ test "a piped run replaces an earlier MIDI file" with scenarios {
     11 drips: 11 on beats or their halves, and 0 stray.
     The pulse starts at 100 bpm and ends at 100.
     The beats group in twos, but fours score nearly alike.
-    Tempos weighed: 100 bpm (2.2), 50 bpm (1.6), 33 bpm (0.2)
+    Tempos weighed: 100 bpm (2.6), 50 bpm (2.0), 33 bpm (0.4)
     Meters weighed: twos (24), fours (20), threes (1)
     MIDI notes: drips 11, strays 0, bass 5, chords 15.
 
@@ -875,4 +875,54 @@ test "a pause after the first drip doesn't change the tempo that the pulse start
     """
 
   expect_report("1 1\n" + list_of(steady(4.5, 0.5, 24), [1.0, 0.4, 0.4]), expected)
+}
+
+test "a faint drip just after each beat doesn't double the tempo" with scenarios {
+  expected = """
+    24 drips: 24 on beats or their halves, and 0 stray.
+    The pulse starts at 60 bpm and ends at 60.
+    The beats group in threes, but twos and fours score nearly alike.
+    Tempos weighed: 60 bpm (3.0), 120 bpm (2.5), 30 bpm (1.7)
+    Meters weighed: threes (0), twos (0), fours (0)
+
+     bar    start  bpm | 1 & 2 & 3 & | strays
+       1     1.00   60 | Oo. Oo. Oo. |
+       2     4.00   60 | Oo. Oo. Oo. |
+       3     7.00   60 | Oo. Oo. Oo. |
+       4    10.00   60 | Oo. Oo. Oo. |
+
+    """
+
+  expect_report(
+    list_of(steady(1.0, 1.0, 12), [1.0]) + list_of(steady(1.02, 1.0, 12), [0.2]),
+    expected,
+  )
+}
+
+test "tripled drips have a clear pulse" with scenarios {
+  expected = """
+    72 drips: 72 on beats or their halves, and 0 stray.
+    The pulse starts at 150 bpm and ends at 150.
+    The beats group in fours.
+    Tempos weighed: 150 bpm (4.1), 75 bpm (3.6), 50 bpm (1.6)
+    Meters weighed: fours (99), twos (73), threes (0)
+
+     bar    start  bpm | 1 & 2 & 3 & 4 & | strays
+       1     1.00  150 | OO. oo. oo. oo. |
+                       | O   o   o   o   |
+       2     2.60  150 | OO. oo. oo. oo. |
+                       | O   o   o   o   |
+       3     4.20  150 | OO. oo. oo. oo. |
+                       | O   o   o   o   |
+       4     5.80  150 | OO. oo. oo. oo. |
+                       | O   o   o   o   |
+       5     7.40  150 | OO. oo. oo. oo. |
+                       | O   o   o   o   |
+       6     9.00  150 | OO. oo. oo. oo. |
+                       | O   o   o   o   |
+
+    """
+
+  lists = [1.0, 1.015, 1.03].map(start => list_of(steady(start, 0.4, 24), [1.0, 0.5, 0.7, 0.5]))
+  expect_report(lists.join(""), expected)
 }
