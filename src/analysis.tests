@@ -101,3 +101,65 @@ test "splashes change nothing about the bars that a named drip gives" (
   expect found.named == plain.named and found.chart.downbeat == plain.chart.downbeat
   expect found.chart.beats.starts_with(plain.chart.beats)
 }
+
+// A slow, plain version of the rule for which drips the pulse is found from.
+fn taken_by_rule(heard: [Drip]) -> List<Drip> {
+  var taken = List<Drip>()
+  for drip in heard
+      .filter(drip => not drip.is_splash)
+      .sorted_by(drip => (-drip.strength, drip.time)) {
+    if taken.all(other => (other.time - drip.time).abs() > 37_500) { taken.push(drip) }
+  }
+
+  taken.sorted_by(drip => drip.time)
+}
+
+// Which drip another falls near, how many steps of 12.5 ms from it, and how strong it is.
+data Neighbor { source: u8, steps: u8, strength: u8 }
+
+test "what's weighed is just what the drips that are taken would give alone" (
+  waits: List<u16>,
+  unit: u8,
+  added: List<Neighbor>,
+  wanted: Meter?,
+) {
+  sources = any_drips(waits.first_items(12), unit)
+  near = added.first_items(12).map(neighbor => Drip {
+    time: max(
+      sources[Int(neighbor.source) % sources.size].time + (Int(neighbor.steps) % 11 - 5) * 12_500,
+      0,
+    ),
+    strength: F64(neighbor.strength % 5) / 4.0,
+  })
+
+  heard = (sources + near).sorted_by(drip => drip.time)
+  all = with_splashes(heard, [], 1)
+  (plain, found) = (analyze(taken_by_rule(all), wanted), analyze(all, wanted))
+  expect (found.tempos, found.fits, found.ends) == (plain.tempos, plain.fits, plain.ends)
+  expect found.chart.drips == all
+}
+
+// Adds a faint drip up to 37.5 ms before or after each drip. The offsets take turns.
+fn doubled(heard: [Drip], offsets: [u8]) -> List<Drip> {
+  faint = List.filled_by(heard.size, i => {
+    offset = try offsets.get(i % max(offsets.size, 1))
+    some(Drip { time: heard[i].time + (Int(offset) % 7 - 3) * 12_500, strength: 0.01 })
+  })
+
+  (heard + faint.filter_map(drip => drip)).sorted_by(drip => drip.time)
+}
+
+test "faint drips beside the real ones change no tempo, meter or count" (
+  steps: List<u8>,
+  offsets: List<u8>,
+  pace: u8,
+  wanted: Meter?,
+) {
+  heard = taken_by_rule(pausing_tap(steps))
+    .map(drip => Drip { ..drip, time: drip.time * (50 + Int(pace)) / 100 })
+  (plain, found) = (analyze(heard, wanted), analyze(doubled(heard, offsets), wanted))
+  expect (found.tempos, found.fits, found.ends) == (plain.tempos, plain.fits, plain.ends)
+  for drip in heard {
+    expect count_at(found.chart, drip.time) == count_at(plain.chart, drip.time)
+  }
+}
