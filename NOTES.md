@@ -22,9 +22,15 @@ None.
 13. If a run succeeds, every drip that I named with `--downbeat` is on count 1 of a bar.
 14. A tap that keeps one tempo apart from its pauses is said to start and end at that tempo. The
     limit is that there have to be enough drips to find that tempo by, as README.md says.
+15. Faint drips within 37.5 ms of stronger ones that carry the pulse never change the tempos weighed
+    or the meter.
 
 ## Other rules
-- Even without `--splash`, several drips within 37.5 ms of one another don't upset the pulse.
+- A double doesn't end a pause or move a bar line, but it counts in choosing the grid and in the
+  average that tells `O` from `o`, and `--downbeat` can name it.
+- A double ahead of the first beat starts that beat, or has a beat added before it if it's too early
+  for that. One beyond the last beat has a beat added too. Neither changes the tempos that the pulse
+  starts and ends at.
 - A beat that's added to reach a splash is as long as the pulse's last. It counts in its own bar's
   bpm, but not in the tempos that the pulse starts and ends at. The band treats it like any other,
   so the ending can come later.

@@ -1,5 +1,6 @@
 // Finds the pulse, then the meter, and charts the drips by them.
 import ./chart { Chart }
+import ./doubles
 import ./downbeats { Seconds }
 import ./drips { Drip, Time }
 import ./ends { Ends }
@@ -38,24 +39,31 @@ pub fn analyze(drips: [Drip], wanted: Meter? = none, asked: [Seconds] = []) -> A
       and meter.is_fair(result.verdict, result.fits)
   }
 
-  // Unless any are asked for, the bars begin where their meter was heard to.
-  claim if succeeds and asked.is_empty() {
+  spec unsplashed = drips.filter(drip => not drip.is_splash)
+  spec carriers = doubles.leave_out(unsplashed)
+
+  // Unless any are asked for, the bars begin where their meter was heard to. That's a beat later in
+  // the chart if one was added for a double before the pulse's first.
+  claim if succeeds and asked.is_empty() and pulse.find(carriers) returns found {
     every fit in result.fits {
-      if fit.meter == result.chart.meter { fit.downbeat == result.chart.downbeat }
+      if fit.meter == result.chart.meter {
+        result.chart.downbeat
+          == (fit.downbeat + doubles.beats_added(found.beats, carriers, unsplashed))
+            % fit.meter.beats
+      }
     }
   }
 
-  // Whenever there's a pulse without the splashes, that's what is weighed and charted, unless a
-  // downbeat is refused.
-  spec unsplashed = drips.filter(drip => not drip.is_splash)
-  claim if pulse.find(unsplashed) returns found {
+  // Whenever there's a pulse without the splashes and the doubles, that's what is weighed and
+  // charted, unless a downbeat is refused.
+  claim if pulse.find(carriers) returns found {
     (not asked.is_empty() and fails downbeats.Unusable)
       or (succeeds
         and identical(result.tempos, found.tempos)
-        and result.fits == meter.weigh(unsplashed, found.beats)
+        and result.fits == meter.weigh(carriers, found.beats)
         and is_charted_on(
           result.chart,
-          meter.align(unsplashed, found.beats, result.chart.meter, result.named).beats,
+          meter.align(unsplashed, carriers, found.beats, result.chart.meter, result.named).beats,
           unsplashed,
         ))
   }
@@ -79,13 +87,14 @@ pub fn analyze(drips: [Drip], wanted: Meter? = none, asked: [Seconds] = []) -> A
   }
 
   sources = splashes.leave_out(drips)
-  found = pulse.find(sources)
-  fits = meter.weigh(sources, found.beats)
+  taken = doubles.leave_out(sources)
+  found = pulse.find(taken)
+  fits = meter.weigh(taken, found.beats)
   verdict = meter.judge(fits)
   fit = fits.first_where(fit => fit.meter == wanted) else verdict.best
   named = downbeats.name(sources, asked)
   times = named.map(each => each.time)
-  aligned = meter.align(sources, found.beats, fit.meter, times)
+  aligned = meter.align(sources, taken, found.beats, fit.meter, times)
   charted = chart.lay_out(drips, aligned.beats, Fit { ..fit, downbeat: aligned.downbeat })
   downbeats.check(charted, named)
   Analysis {

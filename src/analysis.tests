@@ -45,17 +45,19 @@ fn pausing_tap(steps: [u8]) -> List<Drip> {
 
 test "each stretch is counted from its named drips, or else as it was, or the run is refused" (
   steps: List<u8>,
+  offsets: List<u8>,
   picks: List<u8>,
   wanted: Meter?,
 ) {
-  heard = pausing_tap(steps)
+  heard = doubled(pausing_tap(steps), offsets)
   times = picks.first_items(each(1, 2, 4)).map(pick => heard[Int(pick) % heard.size].time)
   plain = analyze(heard, wanted)
   per_bar = plain.chart.meter.beats
 
-  // The stretches are numbered by the pauses before them.
-  pulse_beats = pulse.find(heard).beats
-  starts = phrases.split(heard, pulse_beats).map(phrase => pulse_beats[phrase.first_beat])
+  // The stretches are numbered by the pauses before them. A double can be a little ahead of one.
+  taken = taken_by_rule(heard)
+  pulse_beats = pulse.find(taken).beats
+  starts = phrases.split(taken, pulse_beats).map(phrase => pulse_beats[phrase.first_beat] - 37_500)
   stretches = Map.of(heard, drip => (drip.time, starts.count(start => start <= drip.time)))
   is_usable = times.all(
     one => count_at(plain.chart, one) is not none

@@ -1,5 +1,7 @@
 // Decides whether the beats group in twos, threes or fours.
+import ./doubles
 import ./drips { Drip }
+import ./grid { Beats }
 import ./phrases { Phrase }
 
 // A tie goes to the meter that's listed first, so drips with no accents become a waltz.
@@ -55,15 +57,20 @@ pub fn weigh(drips: [Drip], beats: [Int]) -> List<Fit> {
 
 // Returns the beats with each pause made to fit, so that the meter's bars can run through it. A
 // phrase goes by the first of the drips at the `named` times that it has, or else by its accents.
-pub fn align(drips: [Drip], beats: [Int], meter: Meter, named: [Int]) -> Alignment {
-  found = phrases.split(drips, beats)
-  heard = accents_by_phrase(found, drips, beats)
+// The pauses and the accents are those of the drips `taken`, but the beats cover all the `drips`.
+pub fn align(drips: [Drip], taken: [Drip], pulse: Beats, meter: Meter, named: [Int]) -> Alignment {
+  found = phrases.split(taken, pulse)
+  heard = accents_by_phrase(found, taken, pulse)
+  beats = doubles.cover(pulse, taken, drips)
+  added = doubles.beats_added(pulse, taken, drips)
+  wide = phrases.widen(found, drips, beats, added)
   downbeats = List.filled_by(found.size, i => {
-    beat = found[i].named_beat(named, beats) else return best_downbeat(meter, heard[i])
+    gained = found[i].first_beat + added - wide[i].first_beat
+    beat = wide[i].named_beat(named, beats) else (gained + best_downbeat(meter, heard[i]))
     beat % meter.beats
   })
 
-  Alignment { beats: phrases.join(found, downbeats, beats, meter.beats), downbeat: downbeats[0] }
+  Alignment { beats: phrases.join(wide, downbeats, beats, meter.beats), downbeat: downbeats[0] }
 }
 
 fn accents_by_phrase(found: [Phrase], drips: [Drip], beats: [Int]) -> List<List<F64>> {

@@ -22,6 +22,27 @@ pub fn split(drips: [Drip], beats: [Int]) -> List<Phrase> {
   phrases + [Phrase { first_beat, end_beat: beats.size - 1 }]
 }
 
+// Returns the phrases as they lie in `beats`, which has `added` more at the start than they were
+// found in. Each takes in a beat on either side if a double falls there, so it isn't fitted.
+pub fn widen(phrases: [Phrase], drips: [Drip], beats: [Int], added: Int) -> List<Phrase> {
+  List.filled_by(phrases.size, i => {
+    var first_beat = phrases[i].first_beat + added, end_beat = phrases[i].end_beat + added
+    if i == 0 { first_beat = 0 } else if has_drip(first_beat - 1, drips, beats) { first_beat -= 1 }
+    if i == phrases.size - 1 {
+      end_beat = beats.size - 1
+    } else if has_drip(end_beat, drips, beats) {
+      end_beat += 1
+    }
+
+    Phrase { first_beat, end_beat }
+  })
+}
+
+fn has_drip(beat: Int, drips: [Drip], beats: [Int]) -> Bool {
+  drips.get(drips.partition_point(drip => drip.time < beats[beat])) is some(next)
+    and next.time < beats[beat + 1]
+}
+
 // Returns the beat that the phrase's first named drip is on, counting from the phrase's start. The
 // drips' times have to be in order.
 pub fn Phrase.named_beat(self, named: [Int], beats: [Int]) -> Int? {

@@ -16,7 +16,8 @@ pub fn Tempo.is_faint(self) -> Bool { @score < 1.0 }
 
 pub data NoPulse {}
 
-// Every drip falls within the beats that this returns. The drips have to be in order.
+// Every drip falls within the beats that this returns. The drips have to be in order, and
+// without their doubles.
 pub fn find(drips: [Drip]) -> Pulse {
   if drips.size < 2 { fail NoPulse {} }
   onsets = tracker.onsets(drips)

@@ -1,10 +1,11 @@
+import ./doubles
 import ./drips { second }
 import ./taps { Tap, at }
 
 // Whether the beats are the true ones, to a fifth of a beat, with none added or left out.
 fn finds_true_beats(tap: Tap, seed: u64, from_beat: Int = 0) -> Bool {
   recording = tap.record(seed)
-  beats = find(recording.drips).beats
+  beats = find(doubles.leave_out(recording.drips)).beats
   truth = recording.beats[from_beat..]
   offset = beats.find_min_by(time => (time - truth[0]).abs()) else return false
 
@@ -94,7 +95,7 @@ test "a first drip that's well ahead of the beat doesn't drag it" {
 
 expect find([]) fails NoPulse {}
 expect find([at(1.0)]) fails NoPulse {}
-expect find([at(1.0), at(1.0), at(1.001)]) fails NoPulse {}
+expect find(doubles.leave_out([at(1.0), at(1.0), at(1.001)])) fails NoPulse {}
 
 test "the beats cover any drips at all" (waits: List<u16>, unit: u8) {
   var drips = List<Drip>(), time = 0
@@ -103,10 +104,13 @@ test "the beats cover any drips at all" (waits: List<u16>, unit: u8) {
     drips.push(Drip { time, strength: F64(wait % 5) / 4.0 })
   }
 
-  beats = find(drips).beats catch NoPulse {} {
+  taken = doubles.leave_out(drips)
+  beats = find(taken).beats catch NoPulse {} {
     expect drips.size < 2 or time - drips[0].time < second / 2
     return
   }
 
-  expect drips.all(drip => grid.covers(beats, drip.time))
+  expect taken.all(drip => grid.covers(beats, drip.time))
+  covering = doubles.cover(beats, taken, drips)
+  expect drips.all(drip => grid.covers(covering, drip.time))
 }

@@ -72,16 +72,8 @@ pub fn onsets(drips: [Drip]) -> List<Onset> {
   })
 }
 
-// This is above the median, so that a splash after every drip doesn't count as the usual gap. With
-// several splashes it would still be too short for any quarter beat, and then they're left out.
-fn usual_gap(waits: [F64]) -> F64 {
-  shortest = shortest_period / 4.0
-  sorted = waits.sorted_by(wait => wait)
-  usual = sorted[sorted.size * 2 / 3]
-  if usual >= shortest { return usual }
-  longer = sorted.filter(wait => wait >= shortest)
-  if longer.is_empty() { shortest } else { longer[longer.size * 2 / 3] }
-}
+// This is above the median, so that a splash after every drip doesn't count as the usual gap.
+fn usual_gap(waits: [F64]) -> F64 { waits.sorted_by(wait => wait)[waits.size * 2 / 3] }
 
 // When the latest landing was due and how long a beat is, and how unsure we are of them.
 // `slowing` is the fraction by which each beat has lately been longer than the one before.
