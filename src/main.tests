@@ -926,3 +926,34 @@ test "tripled drips have a clear pulse" with scenarios {
   lists = [1.0, 1.015, 1.03].map(start => list_of(steady(start, 0.4, 24), [1.0, 0.5, 0.7, 0.5]))
   expect_report(lists.join(""), expected)
 }
+
+// A tap of 48 drips, in which the gap after the first 24 is longer by `extra` seconds.
+fn hesitating(period: F64, extra: F64, strengths: [F64]) -> Text {
+  list_of(steady(1.0, period, 24) + steady(1.0 + 24.0 * period + extra, period, 24), strengths)
+}
+
+test "one hesitation is a long beat, and the count runs on through it" with scenarios {
+  (list, bpm, bar, bars, downbeats, count) = each(
+    (hesitating(1.0, 0.5, [1.0, 0.4, 0.4]), 60, "| O . o . o . |", 16, "1 --downbeat 2", 2),
+    (hesitating(0.5, 0.25, [1.0, 0.4, 0.4]), 120, "| O . o . o . |", 16, "2.5 --downbeat 13.75", 2),
+    (
+      hesitating(0.5, 0.2, [1.0, 0.4, 0.6, 0.4]),
+      120,
+      "| O . o . o . o . |",
+      12,
+      "1 --downbeat 14.2",
+      3,
+    ),
+  )
+
+  with_tool(() => {
+    write_file("tap.txt", list)
+    printed = run_command("tap.txt").stdout
+    expect printed.contains("The pulse starts at {bpm} bpm and ends at {bpm}.")
+    expect printed.count(bar) == bars
+
+    refused = run_command("tap.txt --downbeat {downbeats}")
+    expect refused.exit_code == 1 and refused.stdout == ""
+    expect refused.stderr.contains("is on count {count} ")
+  })
+}
