@@ -1,7 +1,7 @@
 import ./downbeats { Unusable }
 import ./drips { in_seconds }
 import ./phrases
-import ./taps { Splash, any_drips, at, with_splashes }
+import ./taps { Splash, Tap, any_drips, at, with_splashes }
 
 test "splashes change nothing that's found, and the beats go on just far enough to reach them" (
   waits: List<u16>,
@@ -164,4 +164,47 @@ test "faint drips beside the real ones change no tempo, meter or count" (
   for drip in heard {
     expect count_at(found.chart, drip.time) == count_at(plain.chart, drip.time)
   }
+}
+
+// The gap is up to two thirds of a beat too long, and has at least four drips on each side.
+test "the count runs on through a hesitation, anywhere in an uneven or slowing tap" (
+  meter: Meter,
+  pace: u8,
+  slowing: u8,
+  place: u8,
+  length: u8,
+  seed: u64,
+) {
+  accents: List<F64> = match meter {
+    :two => [1.0, 0.4]
+    :three => [1.0, 0.4, 0.4]
+    :four => [1.0, 0.4, 0.6, 0.4]
+  }
+
+  period = 0.5 * (F64(pace) / 64.0).exp2()
+  tap = Tap {
+    accents,
+    beat_count: 32,
+    first_period: period,
+    last_period: period * (1.0 + F64(slowing) / 512.0),
+    jitter: 0.01,
+    long_beat: 3 + Int(place) % 25,
+    hesitation: F64(255 - length) / 255.0 * 2.0 / 3.0,
+  }
+
+  heard = tap.record(seed).drips
+  charted = analyze(heard).chart
+  expect charted.beats[..32] == heard.map(drip => drip.time)
+  for i, drip in heard { expect count_at(charted, drip.time) == i % meter.beats + 1 }
+}
+
+test "both sides of a hesitation keep their tempo, even with just four drips" {
+  (before, after) = each((4, 4), (4, 20), (20, 4))
+  (bpm, extra) = (each(30.0, 60.0, 120.0), each(0.25, 0.5, 0.666))
+  heard = List.filled_by(before + after, i => {
+    at((F64(i) + if i < before { 0.0 } else { extra }) * 60.0 / bpm, [1.0, 0.4, 0.4][i % 3])
+  })
+
+  measured = analyze(heard, each(Meter.all)).ends
+  expect (measured.first_bpm, measured.last_bpm) == (bpm, bpm)
 }

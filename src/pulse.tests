@@ -114,3 +114,8 @@ test "the beats cover any drips at all" (waits: List<u16>, unit: u8) {
   covering = doubles.cover(beats, taken, drips)
   expect drips.all(drip => grid.covers(covering, drip.time))
 }
+
+test "follows a hesitation in a tap with halves and strays" {
+  tap = Tap { halves: 0.2, strays: 0.1, long_beat: 20, hesitation: each(0.3, 0.5, 0.66) }
+  expect finds_true_beats(tap, each(1, 2, 3))
+}

@@ -7,12 +7,14 @@ pub data Tap {
   beat_count: Int = 48,
   first_period: F64 = 0.5,
   last_period: F64 = 0.8,
-  jitter: F64 = 0.015,  // as a fraction of a beat
-  missing: F64 = 0.0,   // the chance that a weak beat has no drip
-  halves: F64 = 0.0,    // the chance of a drip halfway through a beat
-  strays: F64 = 0.0,    // the chance of a drip anywhere in a beat
-  sputters: Int = 0,    // how many quick drips come in the second before the first beat
-  splashes: Int = 0,    // how many faint drips follow each beat's, 7 ms apart
+  jitter: F64 = 0.015,    // as a fraction of a beat
+  missing: F64 = 0.0,     // the chance that a weak beat has no drip
+  halves: F64 = 0.0,      // the chance of a drip halfway through a beat
+  strays: F64 = 0.0,      // the chance of a drip anywhere in a beat
+  sputters: Int = 0,      // how many quick drips come in the second before the first beat
+  splashes: Int = 0,      // how many faint drips follow each beat's, 7 ms apart
+  long_beat: Int = 0,     // the beat in which the tap hesitates
+  hesitation: F64 = 0.0,  // how much longer that makes it, as a fraction of a beat
 }
 
 pub data Recording { drips: List<Drip>, beats: List<Int> }
@@ -43,7 +45,7 @@ pub fn Tap.record(self, seed: u64) -> Recording {
       heard.push(at(time + period * rng.float(), 0.1 + 0.3 * rng.float()))
     }
 
-    time += period
+    time += period * if beat == @long_beat { 1.0 + @hesitation } else { 1.0 }
   }
 
   Recording { drips: heard.sorted_by(drip => drip.time), beats }

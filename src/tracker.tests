@@ -28,3 +28,8 @@ test "the true tempo scores above half or twice of it" {
   heard = onsets(Tap { last_period: 0.5 }.record(1).drips)
   expect follow(heard, 0.5).score > follow(heard, each(0.25, 1.0)).score
 }
+
+test "a drip that's late on its own, or a whole beat late, isn't a hesitation" {
+  expect ticks([0.0, 0.5, 1.0, 1.5, 2.25, 2.5, 3.0, 3.5], 0.5) == [0, 12, 24, 36, 54, 60, 72, 84]
+  expect ticks([0.0, 0.5, 1.0, 1.5, 2.5, 3.0, 3.5, 4.0], 0.5) == [0, 12, 24, 36, 60, 72, 84, 96]
+}
