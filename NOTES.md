@@ -41,9 +41,12 @@ None.
 - A tempo is marked down for its distance from 100 bpm, and more steeply if it's fast. So a steady
   tap of over about 200 drips a minute is heard as subdivisions, even if its accents are in threes.
 - The pulse starts at the tempo of its first full bar, and ends at that of its last. A pause of six
-  beats or more isn't counted, from the drip before it to the drip after. If the first or last
-  stretch between pauses has no full bar, its own average is used. One that's under two beats long
-  is passed over, unless none is longer. If every drip is alone, both are the best tempo weighed.
+  beats or more isn't counted, from the drip before it to the drip after, and nor is a hesitation. If
+  the first or last stretch between them has no full bar, its own average is used. One that's under
+  two beats long is passed over, unless none is longer. If every drip is alone, both are the best
+  tempo weighed.
+- A hesitation's long beat counts in its own bar's bpm. A gap that also has beats with no drip shares
+  the extra time among them. One that's under a tenth of a beat too long is taken as unevenness.
 - A tempo is listed by its median, with decimals below 10 bpm.
 - A beat that a drip was matched to starts exactly with that drip. The first beat may start before 0.
 - If the best tempo scores under 1, the report says that there's no clear pulse, and goes on with it.

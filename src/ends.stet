@@ -1,5 +1,5 @@
 // Measures the tempos that the pulse starts and ends at. They come from the pulse's own beats, so
-// fitting a pause or reaching a splash can't change them.
+// fitting a pause, or reaching a splash or a double, can't change them.
 import ./chart { Chart }
 import ./drips { in_seconds }
 import ./grid { Beats }

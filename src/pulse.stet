@@ -8,7 +8,7 @@ import ./tracker { Landing, Onset, pause_beats, ticks_per_beat }
 pub data Tempo { bpm: F64, score: F64 }
 
 // The tempos come best first, and the beats belong to the best. The stretches are the runs of those
-// beats that show the tap's tempo, which leaves out any pause.
+// beats that show the tap's tempo, which leaves out any pause or hesitation.
 pub data Pulse { tempos: List<Tempo>, beats: Beats, stretches: List<Beats> }
 
 // Drips that fall at random score about 0, even at their best tempo.
@@ -134,7 +134,7 @@ fn stretches(landings: [Landing], beats: [Int]) -> List<Beats> {
   })
 }
 
-// Returns the first and the last landing of each run that has no pause in it.
+// Returns the first and the last landing of each run that has no pause or hesitation in it.
 fn unbroken_runs(landings: [Landing]) -> List<(Landing, Landing)> {
   var runs = List<(Landing, Landing)>(), first = landings[0]
   for i in 1..landings.size {

@@ -17,6 +17,11 @@ pub const longest_period = 600.0
 // After this many beats without a drip, there's no telling where the beat has got to.
 pub const pause_beats = 6
 
+// A hesitation makes a beat up to two thirds longer, give or take the drips' jitter. One of under a
+// tenth can pass for jitter.
+const least_hesitation = 0.1
+const most_hesitation = 0.8
+
 // These are standard deviations, as fractions of a beat.
 const jitter = 0.035  // how far a drip falls from its place
 const drift = 0.018   // how much a beat's length changes from one beat to the next
@@ -26,6 +31,7 @@ const lurch = 0.15    // how much it changes when someone touches the tap
 const slowing_gain = 0.1
 
 const lurch_chance = 0.002
+const hesitation_chance = 0.001
 const stray_share = 0.08
 
 // A guess is dropped when it's this far behind. That also stops the beat from doubling halfway
@@ -143,6 +149,7 @@ type Guess {
   filter: Filter,
   latest: Landing? = none,
   landed: [Int; 6] = [0; 6],  // how many drips each Place has had
+  hesitations: Int = 0,
   score: F64 = 0.0,
   parent: Int = 0,
 }
@@ -165,8 +172,9 @@ fn Guess.empty_beat_score(self) -> F64 {
   chance.ln()
 }
 
-// Adds a guess for each thing that this drip could be.
-fn Guess.branch(self, onset: Onset, parent: Int, edit guesses: List<Guess>) {
+// Adds a guess for each thing that the first of these drips could be.
+fn Guess.branch(self, onsets: [Onset], parent: Int, edit guesses: List<Guess>) {
+  onset = onsets[0]
   time = in_seconds(onset.time)
   period = @filter.period
 
@@ -182,6 +190,17 @@ fn Guess.branch(self, onset: Onset, parent: Int, edit guesses: List<Guess>) {
     tick = if @latest is some(latest) { nearest_tick(place, latest, elapsed) } else { place.tick }
     landing = Landing { time: onset.time, tick }
     if @latest is some(latest) and elapsed < F64(pause_beats) {
+      if place == :beat and @hesitated(latest, elapsed, onsets) is some((late, filter, density)) {
+        guesses.push(Guess {
+          filter,
+          latest: late,
+          landed,
+          hesitations: @hesitations + 1,
+          score: placed + hesitation_chance.ln() + density,
+          parent,
+        })
+      }
+
       if not can_follow(latest, landing) { continue }
       beats = F64(tick - latest.tick) / F64(ticks_per_beat)
       for (prior, cost) in [(@filter, 0.0), (@filter.lurched(), lurch_chance.ln())] {
@@ -190,6 +209,7 @@ fn Guess.branch(self, onset: Onset, parent: Int, edit guesses: List<Guess>) {
           filter,
           latest: landing,
           landed,
+          hesitations: @hesitations,
           score: placed + cost + density,
           parent,
         })
@@ -197,9 +217,40 @@ fn Guess.branch(self, onset: Onset, parent: Int, edit guesses: List<Guess>) {
     } else {
       filter = Filter.starting(time, period)
       latest = Landing { ..landing, resumes: true }
-      guesses.push(Guess { filter, latest, landed, score: placed - period.ln(), parent })
+      guesses.push(Guess { ..self, filter, latest, landed, score: placed - period.ln(), parent })
     }
   }
+}
+
+// Reads the first of the drips as a beat that came late, if the rest go on from it at the old pace.
+// Returns its landing, the filter after it, and the density that it would have had on time.
+fn Guess.hesitated(
+  self,
+  latest: Landing,
+  elapsed: F64,
+  onsets: [Onset],
+) -> (Landing, Filter, F64)? {
+  tick = nearest_tick(:beat, latest, elapsed - 0.5)
+  landing = Landing { time: onsets[0].time, tick, resumes: true }
+  if not can_follow(latest, landing) { return none }
+  due = @filter.advanced(F64(tick - latest.tick) / F64(ticks_per_beat))
+  time = in_seconds(landing.time)
+  if not (least_hesitation < (time - due.time) / due.period < most_hesitation) { return none }
+  if not keep_pace(onsets, due.period) { return none }
+
+  (_, density) = try due.corrected(due.time)
+  time_variance = (jitter * due.period).powi(2)
+  (landing, Filter { ..due, time, time_variance, covariance: 0.0 }, density)
+}
+
+// Whether at least two of the three beats after the first drip would have a drip near them.
+fn keep_pace(onsets: [Onset], period: F64) -> Bool {
+  start = in_seconds(onsets[0].time)
+  [1.0, 2.0, 3.0].count(beats => {
+    (from, to) = (start + (beats - 0.17) * period, start + (beats + 0.17) * period)
+    next = onsets.partition_point(onset => in_seconds(onset.time) < from)
+    next < onsets.size and in_seconds(onsets[next].time) <= to
+  }) >= 2
 }
 
 fn nearest_tick(place: Place, latest: Landing, elapsed_beats: F64) -> Int {
@@ -240,9 +291,9 @@ fn best_guesses(take guesses: List<Guess>) -> List<Guess> {
 pub fn follow(onsets: [Onset], period: F64) -> Track {
   start = Guess { filter: Filter.starting(0.0, period) }
   var guesses: List<Guess> = [start], history = List<List<(Int, Landing?)>>()
-  for onset in onsets {
+  for i in 0..onsets.size {
     var branches = List<Guess>()
-    for parent, guess in guesses { guess.branch(onset, parent, edit branches) }
+    for parent, guess in guesses { guess.branch(onsets[i..], parent, edit branches) }
     guesses = best_guesses(branches)
     history.push(guesses.map(guess => (guess.parent, guess.latest)))
   }
@@ -254,6 +305,9 @@ pub fn follow(onsets: [Onset], period: F64) -> Track {
     chosen = parent
   }
 
+  // A hesitation doesn't count against its tempo, or half of that would gain by hardly noticing it.
+  score = guesses[0].score - F64(guesses[0].hesitations) * hesitation_chance.ln()
+
   // Drips that fall at random would score -1 each.
-  Track { landings: landings.reversed(), score: guesses[0].score / F64(max(onsets.size, 1)) + 1.0 }
+  Track { landings: landings.reversed(), score: score / F64(max(onsets.size, 1)) + 1.0 }
 }
