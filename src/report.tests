@@ -223,3 +223,17 @@ test "a tempo that changes across a pause is still reported, even for a few drip
   expect tempo_sentence(analysis.analyze(heard, each(Meter.all)))
     == "The pulse starts at 120 bpm and ends at 109."
 }
+
+// Twenty drips can have a pulse by chance, but allowing for hesitations mustn't make that likelier.
+test "short lists of random drips seldom have a pulse" {
+  var rng = random.new(1)
+  lists = List.filled_by(200, _ => {
+    var time = 0.0
+    List.filled_by(20, _ => {
+      time += 0.04 - 0.5 * (1.0 - rng.float()).ln()
+      at(time, rng.float())
+    })
+  })
+
+  expect lists.count(heard => not analysis.analyze(heard).tempos[0].is_faint()) <= 2
+}

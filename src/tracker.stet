@@ -149,7 +149,7 @@ type Guess {
   filter: Filter,
   latest: Landing? = none,
   landed: [Int; 6] = [0; 6],  // how many drips each Place has had
-  hesitations: Int = 0,
+  has_hesitated: Bool = false,
   score: F64 = 0.0,
   parent: Int = 0,
 }
@@ -172,9 +172,8 @@ fn Guess.empty_beat_score(self) -> F64 {
   chance.ln()
 }
 
-// Adds a guess for each thing that the first of these drips could be.
-fn Guess.branch(self, onsets: [Onset], parent: Int, edit guesses: List<Guess>) {
-  onset = onsets[0]
+// Adds a guess for each thing that this drip could be. It's one of the `onsets`.
+fn Guess.branch(self, onset: Onset, onsets: [Onset], parent: Int, edit guesses: List<Guess>) {
   time = in_seconds(onset.time)
   period = @filter.period
 
@@ -190,12 +189,12 @@ fn Guess.branch(self, onsets: [Onset], parent: Int, edit guesses: List<Guess>) {
     tick = if @latest is some(latest) { nearest_tick(place, latest, elapsed) } else { place.tick }
     landing = Landing { time: onset.time, tick }
     if @latest is some(latest) and elapsed < F64(pause_beats) {
-      if place == :beat and @hesitated(latest, elapsed, onsets) is some((late, filter, density)) {
+      if place == :beat and @hesitated(latest, onset, onsets) is some((late, filter, density)) {
         guesses.push(Guess {
           filter,
           latest: late,
           landed,
-          hesitations: @hesitations + 1,
+          has_hesitated: true,
           score: placed + hesitation_chance.ln() + density,
           parent,
         })
@@ -209,7 +208,7 @@ fn Guess.branch(self, onsets: [Onset], parent: Int, edit guesses: List<Guess>) {
           filter,
           latest: landing,
           landed,
-          hesitations: @hesitations,
+          has_hesitated: @has_hesitated,
           score: placed + cost + density,
           parent,
         })
@@ -222,34 +221,39 @@ fn Guess.branch(self, onsets: [Onset], parent: Int, edit guesses: List<Guess>) {
   }
 }
 
-// Reads the first of the drips as a beat that came late, if the rest go on from it at the old pace.
-// Returns its landing, the filter after it, and the density that it would have had on time.
+// Reads a drip as a beat that came late, if the drips on both sides of it keep to one pace. Returns
+// its landing, the filter after it, and the density that it would have had on time.
 fn Guess.hesitated(
   self,
   latest: Landing,
-  elapsed: F64,
+  onset: Onset,
   onsets: [Onset],
 ) -> (Landing, Filter, F64)? {
-  tick = nearest_tick(:beat, latest, elapsed - 0.5)
-  landing = Landing { time: onsets[0].time, tick, resumes: true }
+  time = in_seconds(onset.time)
+  tick = nearest_tick(:beat, latest, (time - @filter.time) / @filter.period - 0.5)
+  landing = Landing { time: onset.time, tick, resumes: true }
   if not can_follow(latest, landing) { return none }
   due = @filter.advanced(F64(tick - latest.tick) / F64(ticks_per_beat))
-  time = in_seconds(landing.time)
   if not (least_hesitation < (time - due.time) / due.period < most_hesitation) { return none }
-  if not keep_pace(onsets, due.period) { return none }
+
+  last_beat =
+    @filter.time - @filter.period * F64(latest.tick % ticks_per_beat) / F64(ticks_per_beat)
+  if not (keep_pace(onsets, last_beat, -@filter.period) and keep_pace(onsets, time, due.period)) {
+    return none
+  }
 
   (_, density) = try due.corrected(due.time)
   time_variance = (jitter * due.period).powi(2)
   (landing, Filter { ..due, time, time_variance, covariance: 0.0 }, density)
 }
 
-// Whether at least two of the three beats after the first drip would have a drip near them.
-fn keep_pace(onsets: [Onset], period: F64) -> Bool {
-  start = in_seconds(onsets[0].time)
-  [1.0, 2.0, 3.0].count(beats => {
-    (from, to) = (start + (beats - 0.17) * period, start + (beats + 0.17) * period)
-    next = onsets.partition_point(onset => in_seconds(onset.time) < from)
-    next < onsets.size and in_seconds(onsets[next].time) <= to
+// Whether there's a drip near at least two of the three steps from `start`, forward or back.
+fn keep_pace(onsets: [Onset], start: F64, step: F64) -> Bool {
+  slack = step.abs() / 8.0
+  [1.0, 2.0, 3.0].count(steps => {
+    time = start + steps * step
+    next = onsets.partition_point(onset => in_seconds(onset.time) < time - slack)
+    next < onsets.size and in_seconds(onsets[next].time) <= time + slack
   }) >= 2
 }
 
@@ -291,9 +295,9 @@ fn best_guesses(take guesses: List<Guess>) -> List<Guess> {
 pub fn follow(onsets: [Onset], period: F64) -> Track {
   start = Guess { filter: Filter.starting(0.0, period) }
   var guesses: List<Guess> = [start], history = List<List<(Int, Landing?)>>()
-  for i in 0..onsets.size {
+  for onset in onsets {
     var branches = List<Guess>()
-    for parent, guess in guesses { guess.branch(onsets[i..], parent, edit branches) }
+    for parent, guess in guesses { guess.branch(onset, onsets, parent, edit branches) }
     guesses = best_guesses(branches)
     history.push(guesses.map(guess => (guess.parent, guess.latest)))
   }
@@ -305,8 +309,8 @@ pub fn follow(onsets: [Onset], period: F64) -> Track {
     chosen = parent
   }
 
-  // A hesitation doesn't count against its tempo, or half of that would gain by hardly noticing it.
-  score = guesses[0].score - F64(guesses[0].hesitations) * hesitation_chance.ln()
+  // One hesitation doesn't count against a tempo, or half of it would gain by hardly noticing.
+  score = guesses[0].score - if guesses[0].has_hesitated { hesitation_chance.ln() } else { 0.0 }
 
   // Drips that fall at random would score -1 each.
   Track { landings: landings.reversed(), score: score / F64(max(onsets.size, 1)) + 1.0 }
