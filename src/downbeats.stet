@@ -56,6 +56,7 @@ pub spec fn is_named_by(time: Int, asked: F64, drips: [Drip]) -> Bool {
 // without their splashes.
 pub fn name(drips: [Drip], asked: [Seconds]) -> List<Named> {
   require every i in 1..drips.size { drips[i - 1].time <= drips[i].time }
+  claim if asked.is_empty() { succeeds and result.is_empty() }
   claim if succeeds {
     every seconds in asked {
       any named in result { is_named_by(named.time, seconds, drips) }
@@ -100,6 +101,7 @@ pub spec fn begins_a_bar(time: Int, chart: Chart) -> Bool {
 
 // Fails unless each of the named drips is on count 1.
 pub fn check(chart: Chart, named: [Named]) {
+  claim if named.is_empty() { succeeds }
   claim if succeeds {
     every each in named { begins_a_bar(each.time, chart) }
   }

@@ -59,6 +59,14 @@ pub fn weigh(drips: [Drip], beats: [Int]) -> List<Fit> {
 // phrase goes by the first of the drips at the `named` times that it has, or else by its accents.
 // The pauses and the accents are those of the drips `taken`, but the beats cover all the `drips`.
 pub fn align(drips: [Drip], taken: [Drip], pulse: Beats, meter: Meter, named: [Int]) -> Alignment {
+  claim if named.is_empty() {
+    every fit in weigh(taken, pulse) {
+      if fit.meter == meter {
+        result.downbeat == (fit.downbeat + doubles.beats_added(pulse, taken, drips)) % meter.beats
+      }
+    }
+  }
+
   found = phrases.split(taken, pulse)
   heard = accents_by_phrase(found, taken, pulse)
   beats = doubles.cover(pulse, taken, drips)

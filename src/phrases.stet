@@ -8,8 +8,12 @@ import ./tracker { pause_beats }
 pub data Phrase { first_beat: Int, end_beat: Int }
 
 pub fn split(drips: [Drip], beats: [Int]) -> List<Phrase> {
+  claim result.size > 0 and result[0].first_beat == 0
+
   var phrases = List<Phrase>(), first_beat = 0, previous = 0
   for drip in drips {
+    invariant (phrases.first()?.first_beat else first_beat) == 0
+
     beat = beats.partition_point(time => time <= drip.time) - 1
     if beat - previous >= pause_beats {
       phrases.push(Phrase { first_beat, end_beat: previous + 1 })
