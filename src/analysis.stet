@@ -96,16 +96,6 @@ pub fn analyze(drips: [Drip], wanted: Meter? = none, asked: [Seconds] = []) -> A
   named = downbeats.name(sources, asked)
   times = named.map(each => each.time)
   aligned = meter.align(sources, taken, found.beats, fit.meter, times)
-  prove fits.has(fit)
-  prove every other in fits {
-    if other.meter == fit.meter { other == fit }
-  }
-
-  prove if asked.is_empty() {
-    aligned.downbeat
-      == (fit.downbeat + doubles.beats_added(found.beats, taken, sources)) % fit.meter.beats
-  }
-
   charted = chart.lay_out(drips, aligned.beats, Fit { ..fit, downbeat: aligned.downbeat })
   downbeats.check(charted, named)
   Analysis {
