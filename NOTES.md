@@ -1,7 +1,11 @@
 # Notes
 
 ## Open questions
-None.
+1. Should a pause stop counting against a tempo in "Tempos weighed"? It does count, and the ticket's
+   cases keep those scores. So with about a dozen drips or fewer, a pause can halve the tempo, against
+   rule 14: three even drips at 120 bpm and one more six beats later are heard at 60.
+2. Should one drip be able to keep a dotted rhythm on thirds? If thirds hold a drip that quarters
+   don't, they aren't "the same drips", so thirds stay, however near the rest are to quarters.
 
 ## Rules that must always hold
 1. Every drip sounds at the time that I noted. Finding a beat never moves one.
@@ -39,7 +43,8 @@ None.
 - The pulse that's followed has beats of 0.15 seconds to 10 minutes. A single beat can fall outside
   that, to meet its drip or to fit a pause.
 - A tempo is marked down for its distance from 100 bpm, and more steeply if it's fast. So a steady
-  tap of over about 200 drips a minute is heard as subdivisions, even if its accents are in threes.
+  tap of over about 200 drips a minute may be heard as subdivisions, though clear accents in threes
+  can still make each drip a beat.
 - The pulse starts at the tempo of its first full bar, and ends at that of its last. A pause of six
   beats or more isn't counted, from the drip before it to the drip after, and nor is a hesitation. If
   the first or last stretch between them has no full bar, its own average is used. One that's under
