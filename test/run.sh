@@ -55,6 +55,17 @@ grep -qx "Splashes left out of the pulse: $((2 * drips))." splashing-report.txt
 [ "$(sed 1,8d splashing-report.txt | tr -cd Oox | wc -c)" -eq $((3 * drips)) ]
 [ "$(grep -c '<title>drip ' waltz.svg)" -eq $((3 * drips)) ]
 
+# Without --splash, a double on each side of every drip changes none of the findings either.
+awk '{ printf "%s\n%.3f 0.1\n%.3f 0.05\n", $0, $1 + 0.02, ($1 > 0.03 ? $1 - 0.03 : 0) }' drips.txt > doubled.txt
+"$PROGRAM" doubled.txt > doubled-report.txt
+[ "$(sed -n 2,5p doubled-report.txt)" = "$(sed -n 2,5p report.txt)" ]
+[ "$(grep -c '<title>drip ' waltz.svg)" -eq $((3 * drips)) ]
+
+# The count runs on through a hesitation every minute or so.
+awk '$2 > 0.3 { if (++beat % 100 == 17) late += 0.2 } { printf "%.3f %s\n", $1 + late, $2 }' drips.txt > late.txt
+"$PROGRAM" late.txt > late-report.txt
+[ "$(grep -c '| O \. o \. o \. |' late-report.txt)" -eq 900 ]
+
 # Naming the weak drip after each strong one, last first, moves every bar line by a beat.
 weak=$(awk '$2 == 0.4 && ++seen % 2 { print $1 }' drips.txt)
 "$PROGRAM" drips.txt $(printf -- '--downbeat %s\n' $weak | tac) > named-report.txt
