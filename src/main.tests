@@ -798,10 +798,10 @@ fn steady(start: F64, period: F64, count: Int) -> List<F64> {
   List.filled_by(count, i => start + period * F64(i))
 }
 
-fn expect_report(list: Str, expected: Str) {
+fn expect_report(list: Str, expected: Str, options: Str = "") {
   with_tool(() => {
     write_file("tap.txt", list)
-    expect run_command("tap.txt") == CommandResult { stdout: expected }
+    expect run_command("tap.txt {options}") == CommandResult { stdout: expected }
   })
 }
 
@@ -955,5 +955,167 @@ test "one hesitation is a long beat, and the count runs on through it" with scen
     refused = run_command("tap.txt --downbeat {downbeats}")
     expect refused.exit_code == 1 and refused.stdout == ""
     expect refused.stderr.contains("is on count {count} ")
+  })
+}
+
+test "a hesitation slows just its own bar" with scenarios {
+  expected = """
+    18 drips: 18 on beats or their halves, and 0 stray.
+    The pulse starts at 120 bpm and ends at 120.
+    The beats group in threes.
+    Tempos weighed: 120 bpm (4.2), 60 bpm (2.6), 40 bpm (1.4)
+    Meters weighed: threes (100), fours (2), twos (0)
+
+     bar    start  bpm | 1 & 2 & 3 & | strays
+       1     1.00  120 | O . o . o . |
+       2     2.50  120 | O . o . o . |
+       3     4.00  103 | O . o . o . |
+       4     5.75  120 | O . o . o . |
+       5     7.25  120 | O . o . o . |
+       6     8.75  120 | O . o . o . |
+
+    """
+
+  expect_report(list_of(steady(1.0, 0.5, 8) + steady(5.25, 0.5, 10), [1.0, 0.4, 0.4]), expected)
+}
+
+test "triplets are charted on thirds" with scenarios {
+  expected = """
+    24 drips: 24 on beats or their thirds, and 0 stray.
+    The pulse starts at 100 bpm and ends at 100.
+    The beats group in threes.
+    Tempos weighed: 100 bpm (4.3), 50 bpm (1.8), 200 bpm (1.6)
+    Meters weighed: threes (100), fours (2), twos (0)
+
+     bar    start  bpm | 1 & a 2 & a 3 & a | strays
+       1     1.00  100 | O . o o . . o . . |
+       2     2.80  100 | O . o o . . o . . |
+       3     4.60  100 | O . o o . . o . . |
+       4     6.40  100 | O . o o . . o . . |
+       5     8.20  100 | O . o o . . o . . |
+       6    10.00  100 | O . o o . . o . . |
+
+    """
+
+  beats = list_of(steady(1.0, 0.6, 18), [1.0, 0.4, 0.4])
+  expect_report(beats + list_of(steady(1.4, 1.8, 6), [0.2]), expected)
+}
+
+test "an early double gets a beat before the first, and one after a pause can be named"
+    with scenarios {
+  expected = """
+    26 drips: 25 on beats or their halves, and 1 stray.
+    The pulse starts at 150 bpm and ends at 150.
+    The beats group in threes.
+    Downbeats as you asked: 8.580.
+    Tempos weighed: 150 bpm (3.7), 75 bpm (1.9), 50 bpm (1.1)
+    Meters weighed: threes (100), twos (0), fours (0)
+
+     bar    start  bpm | 1 & 2 & 3 & | strays
+       0     0.60  150 |         . . | x0.965
+       1     1.00  150 | O . o . o . |
+       2     2.20  150 | O . o . o . |
+       3     3.40  150 | O . o . o . |
+       4     4.60  150 | O . o . o . |
+       5     5.80  125 | . . . . . . |
+       6     7.24  132 | . . . . . . |
+       7     8.60  150 | oO. o . o . |
+       8     9.80  150 | O . o . o . |
+       9    11.00  150 | O . o . o . |
+      10    12.20  150 | O . o . o . |
+
+    """
+
+  beats = list_of(steady(1.0, 0.4, 12) + steady(8.6, 0.4, 12), [1.0, 0.4, 0.4])
+  expect_report(beats + list_of([0.965, 8.58], [0.2]), expected, "--downbeat 8.58")
+}
+
+test "a stray in a pause doesn't change the tempo that the pulse ends at" with scenarios {
+  expected = """
+    22 drips: 21 on beats or their halves, and 1 stray.
+    The pulse starts at 120 bpm and ends at 109.
+    The beats group in threes.
+    Tempos weighed: 120 bpm (2.4), 60 bpm (1.8), 40 bpm (1.3)
+    Meters weighed: threes (36), fours (3), twos (0)
+
+     bar    start  bpm | 1 & 2 & 3 & | strays
+       1     1.00  120 | O . o . o . |
+       2     2.50  120 | O . o . o . |
+       3     4.00  120 | O . o . o . |
+       4     5.50  120 | O . o . o . |
+       5     7.00  120 | O . o . o . |
+       6     8.50  120 | O . o . o . |
+       7     9.99  121 | . . . . . . |
+       8    11.48  119 | . . . . . . | x11.600
+       9    12.99  119 | . . . . . . |
+      10    14.50  109 | O . o . o . |
+
+    """
+
+  beats = list_of(steady(1.0, 0.5, 18) + steady(14.5, 0.55, 3), [1.0, 0.4, 0.4])
+  expect_report(beats + "11.6 0.1\n", expected)
+}
+
+test "the beats go on to reach a splash beyond the last" with scenarios {
+  expected = """
+    8 drips: 7 on beats or their halves, and 1 stray.
+    Splashes left out of the pulse: 1.
+    The pulse starts at 120 bpm and ends at 120.
+    The beats group in fours, but threes and twos score nearly alike. They're charted in threes, as you asked.
+    Tempos weighed: 120 bpm (3.1), 60 bpm (2.2), 40 bpm (1.0)
+    Meters weighed: fours (6), threes (2), twos (0)
+
+     bar    start  bpm | 1 & 2 & 3 & | strays
+       0     1.00  120 |     o . o . |
+       1     2.00  120 | o . o . O . |
+       2     3.50  120 | O . O . . . |
+       3     5.00  120 | . . . .     | x5.600
+
+    """
+
+  list = "1 3\n1.5 4\n2 5\n2.5 6\n3 7\n3.5 8\n4 9\n5.6 1\n"
+  expect_report(list, expected, "--splash 2 --meter 3")
+}
+
+test "drips with no clear pulse are charted by the best guess" with scenarios {
+  expected = """
+    20 drips: 16 on beats or their halves, and 4 stray.
+    There's no clear pulse. The best guess starts at 118 bpm and ends at 89.
+    The beats group in fours.
+    Tempos weighed: 100 bpm (0.6), 111 bpm (0.6), 54 bpm (0.3)
+    Meters weighed: fours (31), twos (16), threes (2)
+
+     bar    start  bpm | 1 & 2 & 3 & 4 & | strays
+       0    -0.17  118 |     . . O . o . | x0.190
+       1     1.36   99 | O O O . o . . . | x1.560 x2.530
+       2     3.78   94 | O o . o o . . o | x4.820
+       3     6.33   89 | O . O O . . . . |
+       4     9.02   81 | o . . o         |
+
+    """
+
+  list = "0.19 9\n0.31 8\n0.85 2\n1.36 8\n1.56 4\n1.72 8\n2.16 9\n2.53 3\n2.71 3\n3.78 9\n"
+    + "4.07 1\n4.68 2\n4.82 1\n5.05 1\n5.96 5\n6.33 7\n7.01 7\n7.31 8\n9.02 3\n10.13 2\n"
+  expect_report(list, expected)
+}
+
+test "a piped list that's named as an output is refused, and nothing is saved" with scenarios {
+  list = "1 1\n1.5 0.4\n2 0.4\n2.5 1\n3 0.4\n3.5 0.4\n"
+  with_tool(() => {
+    write_file("tap.txt", list)
+    expect run_command("- --svg tap.txt", input: list)
+      == refusal(2, "an output would overwrite a file that the piped drips may have come from")
+    expect read_file("tap.txt") == list and read_file_bytes("waltz.wav") is none
+  })
+}
+
+test "a time past 13 hours is refused, and nothing is saved" with scenarios {
+  list = "time,strength\n# kitchen\n1.0,9\n1.5,4\n46800.001,4\n"
+  with_tool(() => {
+    write_file("tap.txt", list)
+    expect run_command("tap.txt")
+      == refusal(1, "line 5: the time is past 13 hours, which is about all that a WAV file holds")
+    expect read_file("tap.txt") == list
+    expect read_file_bytes("waltz.wav") is none and read_file_bytes("waltz.svg") is none
   })
 }
