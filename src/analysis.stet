@@ -39,16 +39,17 @@ pub fn analyze(drips: [Drip], wanted: Meter? = none, asked: [Seconds] = []) -> A
       and meter.is_fair(result.verdict, result.fits)
   }
 
-  spec unsplashed = drips.filter(drip => not drip.is_splash)
-  spec carriers = doubles.leave_out(unsplashed)
+  // The claims can't see the code's own `unsplashed` and `taken`, so these stand for them.
+  spec spec_unsplashed = drips.filter(drip => not drip.is_splash)
+  spec spec_taken = doubles.leave_out(spec_unsplashed)
 
   // Unless any are asked for, the bars begin where their meter was heard to. That's a beat later in
   // the chart if one was added for a double before the pulse's first.
-  claim if succeeds and asked.is_empty() and pulse.find(carriers) returns found {
+  claim if succeeds and asked.is_empty() and pulse.find(spec_taken) returns found {
     every fit in result.fits {
       if fit.meter == result.chart.meter {
         result.chart.downbeat
-          == (fit.downbeat + doubles.beats_added(found.beats, carriers, unsplashed))
+          == (fit.downbeat + doubles.beats_added(found.beats, spec_taken, spec_unsplashed))
             % fit.meter.beats
       }
     }
@@ -56,28 +57,29 @@ pub fn analyze(drips: [Drip], wanted: Meter? = none, asked: [Seconds] = []) -> A
 
   // Whenever there's a pulse without the splashes and the doubles, that's what is weighed and
   // charted, unless a downbeat is refused.
-  claim if pulse.find(carriers) returns found {
+  claim if pulse.find(spec_taken) returns found {
+    accents = meter.find_accents(spec_taken, found.beats)
     (not asked.is_empty() and fails downbeats.Unusable)
       or (succeeds
         and identical(result.tempos, found.tempos)
-        and result.fits == meter.weigh(carriers, found.beats)
-        and is_charted_on(
-          result.chart,
-          meter.align(unsplashed, carriers, found.beats, result.chart.meter, result.named).beats,
-          unsplashed,
-        ))
+        and result.fits == meter.weigh(accents)
+        and {
+          grouped = meter.group(found.beats, accents, result.chart.meter)
+          phrasing = doubles.cover(grouped, spec_taken, spec_unsplashed).counted_from(result.named)
+          is_charted_on(result.chart, phrasing.join(), spec_unsplashed)
+        })
   }
 
   // The named drips are just those that were asked for, passing over splashes.
   claim if succeeds {
     every seconds in asked {
-      any time in result.named { downbeats.is_named_by(time, seconds, unsplashed) }
+      any time in result.named { downbeats.is_named_by(time, seconds, spec_unsplashed) }
     }
   }
 
   claim if succeeds {
     every time in result.named {
-      any seconds in asked { downbeats.is_named_by(time, seconds, unsplashed) }
+      any seconds in asked { downbeats.is_named_by(time, seconds, spec_unsplashed) }
     }
   }
 
@@ -86,17 +88,24 @@ pub fn analyze(drips: [Drip], wanted: Meter? = none, asked: [Seconds] = []) -> A
     every time in result.named { downbeats.begins_a_bar(time, result.chart) }
   }
 
-  sources = splashes.leave_out(drips)
-  taken = doubles.leave_out(sources)
-  prove identical(sources, unsplashed) and identical(taken, carriers)
+  unsplashed = splashes.leave_out(drips)
+  taken = doubles.leave_out(unsplashed)
+  prove identical(unsplashed, spec_unsplashed) and identical(taken, spec_taken)
+
+  // The pulse and the meter come from the drips that were taken.
   found = pulse.find(taken)
-  fits = meter.weigh(taken, found.beats)
+  accents = meter.find_accents(taken, found.beats)
+  fits = meter.weigh(accents)
   verdict = meter.judge(fits)
   fit = fits.first_where(fit => fit.meter == wanted) else verdict.best
-  named = downbeats.name(sources, asked)
+  grouped = meter.group(found.beats, accents, fit.meter)
+
+  // A double can be named, so the beats have to cover the doubles first. Splashes come last.
+  named = downbeats.name(unsplashed, asked)
   times = named.map(each => each.time)
-  aligned = meter.align(sources, taken, found.beats, fit.meter, times)
-  charted = chart.lay_out(drips, aligned.beats, Fit { ..fit, downbeat: aligned.downbeat })
+  phrasing = doubles.cover(grouped, taken, unsplashed).counted_from(times)
+  charted =
+    chart.lay_out(drips, phrasing.join(), Fit { ..fit, downbeat: phrasing.first_downbeat() })
   downbeats.check(charted, named)
   Analysis {
     tempos: found.tempos,

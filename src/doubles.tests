@@ -1,3 +1,4 @@
+import ./meter
 import ./taps { at }
 
 test "a drip is passed over if it's no more than 37.5 ms from one that's taken" {
@@ -14,9 +15,15 @@ test "a pile of drips doesn't take long" {
   expect leave_out(List.filled(100_000, at(1.0))) == [at(1.0)]
 }
 
+// Groups these beats in threes, and then makes room for one double.
+fn with_double(beats: Beats, times: [F64], double: F64) -> Phrasing {
+  taken = times.map(time => at(time))
+  grouped = meter.group(beats, meter.find_accents(taken, beats), :three)
+  cover(grouped, taken, (taken + [at(double)]).sorted_by(drip => drip.time))
+}
+
 fn covering(taken: [F64], double: F64) -> List<Int> {
-  heard = (taken + [double]).sorted_by(time => time).map(time => at(time))
-  cover([1_000_000, 1_360_000], taken.map(time => at(time)), heard).map(time => time / 1000)
+  with_double([1_000_000, 1_360_000], taken, double).beats.map(time => time / 1000)
 }
 
 test "an early double starts the first beat, unless a drip would then be off it" {
@@ -28,4 +35,14 @@ test "an early double starts the first beat, unless a drip would then be off it"
 test "the beats go on to reach a late double" {
   expect covering([1.0, 1.3], 1.32) == [1000, 1360]
   expect covering([1.0, 1.3], 1.33) == [1000, 1360, 1720]
+}
+
+test "a double can widen a phrase, or renumber the beats, but it moves no downbeat" {
+  beats = List.filled_by(11, beat => 1_000_000 + beat * 360_000)
+  (double, spans) =
+    each((0.965, [(0, 3), (9, 11)]), (1.73, [(0, 3), (8, 10)]), (3.86, [(0, 2), (7, 10)]))
+
+  covered = with_double(beats, [1.0, 1.36, 1.7, 3.88, 4.24], double)
+  expect covered.phrases.map(phrase => (phrase.first_beat, phrase.end_beat)) == spans[..]
+  expect covered.downbeats.map(beat => covered.beats[beat]) == [1_000_000, 3_880_000]
 }

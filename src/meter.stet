@@ -1,8 +1,7 @@
 // Decides whether the beats group in twos, threes or fours.
-import ./doubles
 import ./drips { Drip }
 import ./grid { Beats }
-import ./phrases { Phrase }
+import ./phrases { Phrase, Phrasing }
 
 // A tie goes to the meter that's listed first, so drips with no accents become a waltz.
 pub table Meter | beats: Int | title: Str {
@@ -22,8 +21,9 @@ pub data Fit { meter: Meter, score: Score, downbeat: Size } where downbeat < met
 // The rivals are the other meters that score nearly as well as the best.
 pub data Verdict { best: Fit, rivals: List<Fit> }
 
-// Beats that whole bars run through, and the first of them that begins one.
-pub data Alignment { beats: List<Int>, downbeat: Size }
+// How much each beat stands out, in a list for each phrase.
+pub data Accents { phrases: List<Phrase>, by_phrase: List<List<F64>> }
+  where phrases.size > 0 and phrases[0].first_beat == 0
 
 const nearly_alike = 8
 
@@ -47,42 +47,33 @@ pub fn judge(fits: [Fit]) -> Verdict {
   Verdict { best, rivals }
 }
 
+pub fn find_accents(drips: [Drip], beats: [Int]) -> Accents {
+  found = phrases.split(drips, beats)
+  by_phrase =
+    found.map(phrase => accents_of(strengths(drips, beats[phrase.first_beat..phrase.end_beat + 1])))
+
+  Accents { phrases: found, by_phrase }
+}
+
 // Returns how well each meter fits, in the order of `Meter.all`.
-pub fn weigh(drips: [Drip], beats: [Int]) -> List<Fit> {
+pub fn weigh(accents: Accents) -> List<Fit> {
   claim result.map(fit => fit.meter) == [:three, :two, :four]
 
-  heard = accents_by_phrase(phrases.split(drips, beats), drips, beats)
-  Meter.all.map(meter => fit(meter, heard))
+  Meter.all.map(meter => fit(meter, accents.by_phrase))
 }
 
-// Returns the beats with each pause made to fit, so that the meter's bars can run through it. A
-// phrase goes by the first of the drips at the `named` times that it has, or else by its accents.
-// The pauses and the accents are those of the drips `taken`, but the beats cover all the `drips`.
-pub fn align(drips: [Drip], taken: [Drip], pulse: Beats, meter: Meter, named: [Int]) -> Alignment {
-  claim if named.is_empty() {
-    every fit in weigh(taken, pulse) {
-      if fit.meter == meter {
-        result.downbeat == (fit.downbeat + doubles.beats_added(pulse, taken, drips)) % meter.beats
-      }
-    }
+// Groups the beats that the accents were found on into bars. Each phrase goes by its own accents.
+pub fn group(beats: Beats, accents: Accents, meter: Meter) -> Phrasing {
+  claim result.beats == beats and result.per_bar == meter.beats and result.downbeats.size > 0
+  claim every fit in weigh(accents) {
+    if fit.meter == meter { result.downbeats[0] == fit.downbeat }
   }
 
-  found = phrases.split(taken, pulse)
-  heard = accents_by_phrase(found, taken, pulse)
-  beats = doubles.cover(pulse, taken, drips)
-  added = doubles.beats_added(pulse, taken, drips)
-  wide = phrases.widen(found, drips, beats, added)
-  downbeats = List.filled_by(found.size, i => {
-    gained = found[i].first_beat + added - wide[i].first_beat
-    beat = wide[i].named_beat(named, beats) else (gained + best_downbeat(meter, heard[i]))
-    beat % meter.beats
+  downbeats = List.filled_by(accents.phrases.size, i => {
+    accents.phrases[i].first_beat + best_downbeat(meter, accents.by_phrase[i])
   })
 
-  Alignment { beats: phrases.join(wide, downbeats, beats, meter.beats), downbeat: downbeats[0] }
-}
-
-fn accents_by_phrase(found: [Phrase], drips: [Drip], beats: [Int]) -> List<List<F64>> {
-  found.map(phrase => accents(strengths(drips, beats[phrase.first_beat..phrase.end_beat + 1])))
+  Phrasing { beats, per_bar: meter.beats, phrases: accents.phrases, downbeats }
 }
 
 // Returns the strength of the strongest drip on each beat, or 0 if it has none.
@@ -97,7 +88,7 @@ pub fn strengths(drips: [Drip], beats: [Int]) -> List<F64> {
 
 // Measures each beat against the strong ones among the twelve around it, so that a tap that fades
 // keeps its accents. The upper quartile and the cap stop one freak drip from drowning the rest.
-fn accents(strengths: [F64]) -> List<F64> {
+fn accents_of(strengths: [F64]) -> List<F64> {
   width = min(12, strengths.size)
   List.filled_by(strengths.size, beat => {
     if strengths[beat] == 0.0 { return 0.0 }

@@ -4,7 +4,7 @@ import ./taps { at }
 fn verdict(strengths: [F64]) -> Verdict {
   drips = List.filled_by(strengths.size, beat => at(F64(beat), strengths[beat]))
   beats = List.filled_by(strengths.size + 1, beat => beat * 1_000_000)
-  judge(weigh(drips.filter(drip => drip.strength > 0.0), beats))
+  judge(weigh(find_accents(drips.filter(drip => drip.strength > 0.0), beats)))
 }
 
 fn repeated(bar: [F64]) -> List<F64> { List.filled_by(36, beat => bar[beat % bar.size]) }

@@ -7,8 +7,9 @@ test "a pause is stretched or squeezed, and the phrases' own beats don't move" {
   beats = List.filled_by(11, beat => beat * 60_000_000)
   found = split([0.0, 60.0, 480.0, 540.0].map(time => at(time)), beats)
   expect found == [Phrase { first_beat: 0, end_beat: 2 }, Phrase { first_beat: 8, end_beat: 10 }]
-  expect join(found, [0, 1], beats, 3) == beats
-  expect join(found, [0, 2], beats, 3).map(time => time / 1_000_000)
+  phrasing = Phrasing { beats, per_bar: 3, phrases: found, downbeats: [0, 9] }
+  expect phrasing.join() == beats
+  expect Phrasing { ..phrasing, downbeats: [0, 10] }.join().map(time => time / 1_000_000)
     == [0, 60, 120, 192, 264, 336, 408, 480, 540, 600]
 }
 
@@ -18,7 +19,7 @@ test "a named drip that's a little early is on the next beat, at either end of a
   found = split(heard, beats)
   expect found == [Phrase { first_beat: 0, end_beat: 2 }, Phrase { first_beat: 8, end_beat: 12 }]
   expect found.map(phrase => phrase.named_beat([1_980_000], beats)) == [2, none]
-  expect found.map(phrase => phrase.named_beat([8_980_000, 11_000_000], beats)) == [none, 1]
+  expect found.map(phrase => phrase.named_beat([8_980_000, 11_000_000], beats)) == [none, 9]
 }
 
 test "the strong drips stay on the downbeat after a pause of any length" {

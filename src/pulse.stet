@@ -66,7 +66,8 @@ fn median_bpm(landings: [Landing]) -> F64 {
 fn accent_fit(drips: [Drip], beats: [Int]) -> F64 {
   on_beats = meter.strengths(drips, beats).map(strength => strength * strength).sum()
   in_all = drips.map(drip => drip.strength * drip.strength).sum()
-  grouping = F64(meter.judge(meter.weigh(drips, beats)).best.score) / 100.0
+  fits = meter.weigh(meter.find_accents(drips, beats))
+  grouping = F64(meter.judge(fits).best.score) / 100.0
 
   // A handful of drips can be made to group in some meter or other.
   trust = min(F64(drips.size) / 8.0, 1.0)

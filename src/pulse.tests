@@ -111,7 +111,8 @@ test "the beats cover any drips at all" (waits: List<u16>, unit: u8) {
   }
 
   expect taken.all(drip => grid.covers(beats, drip.time))
-  covering = doubles.cover(beats, taken, drips)
+  grouped = meter.group(beats, meter.find_accents(taken, beats), :three)
+  covering = doubles.cover(grouped, taken, drips).beats
   expect drips.all(drip => grid.covers(covering, drip.time))
 }
 

@@ -73,8 +73,8 @@ const cell_width = 2
 
 // A drip is read against the count above it, so nothing may push the columns along.
 fn chart_lines(chart: Chart) -> List<Text> {
-  sources = splashes.leave_out(chart.drips)
-  average = sources.map(drip => drip.strength).sum() / F64(sources.size)
+  unsplashed = splashes.leave_out(chart.drips)
+  average = unsplashed.map(drip => drip.strength).sum() / F64(unsplashed.size)
   number_width = max("{chart.bars.size}".size, 4)
   var lines: List<Text> = [
     row("bar".pad_start(number_width), "start", "bpm", counts(chart), "strays"),
