@@ -47,8 +47,8 @@
 
 ### The tempos that the pulse starts and ends at
 - They're measured on stretches, which are the runs of beats between pauses and hesitations. Such a
-  pause runs from the drip before it to the drip after. A stray doesn't end it, though one does end
-  the pause between two phrases. Beats that were added for a double or a splash don't count.
+  pause runs from one drip that the beat was matched to until the next, whereas even a stray ends the
+  pause between two phrases. Beats that were added for a double or a splash don't count.
 - The pulse starts at the tempo of its first full bar, and ends at that of its last. If the first or
   last stretch has no full bar, its own average is used. But if that stretch is the whole tap, its
   short bars are used.

@@ -43,7 +43,7 @@ fn pausing_tap(steps: [u8]) -> List<Drip> {
   heard
 }
 
-test "each stretch is counted from its named drips, or else as it was, or the run is refused" (
+test "each phrase is counted from its named drips, or else as it was, or the run is refused" (
   steps: List<u8>,
   offsets: List<u8>,
   picks: List<u8>,
@@ -54,15 +54,15 @@ test "each stretch is counted from its named drips, or else as it was, or the ru
   plain = analyze(heard, wanted)
   per_bar = plain.chart.meter.beats
 
-  // The stretches are numbered by the pauses before them. A double can be a little ahead of one.
+  // The phrases are numbered by the pauses before them. A double can be a little ahead of one.
   taken = taken_by_rule(heard)
   pulse_beats = pulse.find(taken).beats
   starts = phrases.split(taken, pulse_beats).map(phrase => pulse_beats[phrase.first_beat] - 37_500)
-  stretches = Map.of(heard, drip => (drip.time, starts.count(start => start <= drip.time)))
+  phrase_at = Map.of(heard, drip => (drip.time, starts.count(start => start <= drip.time)))
   is_usable = times.all(
     one => count_at(plain.chart, one) is not none
       and times.all(
-        other => stretches.get(one) != stretches.get(other)
+        other => phrase_at.get(one) != phrase_at.get(other)
           or count_at(plain.chart, one) == count_at(plain.chart, other)
       )
   )
@@ -77,7 +77,7 @@ test "each stretch is counted from its named drips, or else as it was, or the ru
   expect (found.chart.meter, found.chart.division) == (plain.chart.meter, plain.chart.division)
   for i, drip in heard {
     (before, after) = (plain.chart.spots[i], found.chart.spots[i])
-    leader = times.first_where(time => stretches.get(time) == stretches.get(drip.time))
+    leader = times.first_where(time => phrase_at.get(time) == phrase_at.get(drip.time))
     shift = (count_at(plain.chart, leader else -1) else 1) - 1
     expect found.chart.count_of(after.beat)
       == (plain.chart.count_of(before.beat) - shift).floor_mod(per_bar)

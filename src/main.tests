@@ -669,7 +669,7 @@ test "a pause is fitted between downbeats, which can be repeated and in any orde
   })
 }
 
-test "a stretch with no named drip goes by its accents" with scenarios {
+test "a phrase with no named drip goes by its accents" with scenarios {
   list = "1 9\n1.5 4\n2 5\n2.5 9\n3 4\n3.5 5\n4 9\n4.5 4\n5 5\n"
     + "9 9\n9.5 4\n10 5\n10.5 9\n11 4\n11.5 5\n12 9\n12.5 4\n13 5\n"
   expected = """

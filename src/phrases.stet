@@ -1,5 +1,6 @@
-// Splits the beats where the tap pauses. Nobody can know how many beats a pause held, so each
-// phrase finds its own downbeat, and the pause is then made to fit.
+// Splits the beats into phrases, which are the runs that the bars are counted through. Nobody can
+// know how many beats a pause held, so each phrase has its own downbeat, and the pause is then made
+// to fit. stretches.stet says how a phrase differs from a stretch.
 import ./drips { Drip }
 import ./grid { Beats }
 import ./tracker { pause_beats }

@@ -2,13 +2,13 @@
 import ./drips { Drip, in_seconds }
 import ./grid { Beats }
 import ./meter
-import ./tracker { Landing, Onset, pause_beats, ticks_per_beat }
+import ./stretches
+import ./tracker { Landing, Onset, ticks_per_beat }
 
 // A tempo that was weighed. `bpm` is its median, and a clear pulse scores from 2 to 4.
 pub data Tempo { bpm: F64, score: F64 }
 
-// The tempos come best first, and the beats belong to the best. The stretches are the runs of those
-// beats that show the tap's tempo, which leaves out any pause or hesitation.
+// The tempos come best first, and the beats and their stretches belong to the best.
 pub data Pulse { tempos: List<Tempo>, beats: Beats, stretches: List<Beats> }
 
 // Drips that fall at random score about 0, even at their best tempo.
@@ -34,7 +34,7 @@ pub fn find(drips: [Drip]) -> Pulse {
   }
 
   (_, landings, beats) = best else fail NoPulse {}
-  Pulse { tempos: distinct(tempos), beats, stretches: stretches(landings, beats) }
+  Pulse { tempos: distinct(tempos), beats, stretches: stretches.split(landings, beats) }
 }
 
 // These are close enough together that the tracker finds any tempo between two of them.
@@ -115,36 +115,4 @@ fn time_of_beat(landings: [Landing], beat: Int) -> Int {
   after = landings.partition_point(landing => landing.tick <= tick).clamp(1, landings.size - 1)
   (earlier, later) = (landings[after - 1], landings[after])
   earlier.time + (later.time - earlier.time) * (tick - earlier.tick) / (later.tick - earlier.tick)
-}
-
-// A drip or two on their own say little about the tempo. So a stretch has to have two beats between
-// its landings, unless none has that many.
-fn stretches(landings: [Landing], beats: [Int]) -> List<Beats> {
-  runs = unbroken_runs(landings)
-  longest =
-    runs.map(((first, last)) => last.tick - first.tick).max() else panic("a pulse has landings")
-  runs.filter_map(((first, last)) => {
-    if last.tick - first.tick < longest.clamp(1, 2 * ticks_per_beat) { return none }
-    var from = beats.partition_point(time => time < first.time)
-    var to = beats.partition_point(time => time <= last.time)
-
-    // Beyond the outermost landings, the beats carry on at their pace, as far as any pause.
-    if first == landings[0] and from < pause_beats { from = 0 }
-    if last == landings[landings.size - 1] and beats.size - to <= pause_beats { to = beats.size }
-    Beats.of(copy beats[from..to])
-  })
-}
-
-// Returns the first and the last landing of each run that has no pause or hesitation in it.
-fn unbroken_runs(landings: [Landing]) -> List<(Landing, Landing)> {
-  var runs = List<(Landing, Landing)>(), first = landings[0]
-  for i in 1..landings.size {
-    (earlier, later) = (landings[i - 1], landings[i])
-    if later.resumes or later.tick / ticks_per_beat - earlier.tick / ticks_per_beat >= pause_beats {
-      runs.push((first, earlier))
-      first = later
-    }
-  }
-
-  runs + [(first, landings[landings.size - 1])]
 }

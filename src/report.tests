@@ -224,6 +224,12 @@ test "a tempo that changes across a pause is still reported, even for a few drip
     == "The pulse starts at 120 bpm and ends at 109."
 }
 
+test "a tap that's too short for a full bar starts and ends at its short bars' tempos" {
+  heard = [at(1.0, 0.4), at(1.5), at(2.06, 0.4)]
+  expect tempo_sentence(analysis.analyze(heard, :four))
+    == "The pulse starts at 120 bpm and ends at 107."
+}
+
 // Twenty drips can have a pulse by chance, but allowing for hesitations mustn't make that likelier.
 test "short lists of random drips seldom have a pulse" {
   var rng = random.new(1)
