@@ -17,8 +17,8 @@ pub const longest_period = 600.0
 // After this many beats without a drip, there's no telling where the beat has got to.
 pub const pause_beats = 6
 
-// A hesitation makes a beat up to two thirds longer, give or take the drips' jitter. One of under a
-// tenth can pass for jitter.
+// How much longer a hesitation makes a beat, as a fraction of it. Less than the least can pass for
+// jitter. The most is above the two thirds that README.md promises, since jitter can add to that.
 const least_hesitation = 0.1
 const most_hesitation = 0.8
 
@@ -172,65 +172,63 @@ fn Guess.empty_beat_score(self) -> F64 {
   chance.ln()
 }
 
-// Adds a guess for each thing that this drip could be. It's one of the `onsets`.
+// A long silence says no more about the tempo than a short one does.
+fn Guess.wait_score(self, onset: Onset) -> F64 {
+  min(onset.wait, 4.0 * onset.usual_gap) / @filter.period * @empty_beat_score()
+}
+
+fn Guess.beats_until(self, onset: Onset) -> F64 {
+  (in_seconds(onset.time) - @filter.time) / @filter.period
+}
+
+// Adds a guess for each thing that this drip could be. It's one of the `onsets`. Of guesses that
+// score the same, the one that's added first wins.
 fn Guess.branch(self, onset: Onset, onsets: [Onset], parent: Int, edit guesses: List<Guess>) {
-  time = in_seconds(onset.time)
-  period = @filter.period
-
-  // A long silence says no more about the tempo than a short one does.
-  score = @score + min(onset.wait, 4.0 * onset.usual_gap) / period * @empty_beat_score()
-  guesses.push(Guess { ..self, score: score + stray_share.ln(), parent })
-
-  elapsed = (time - @filter.time) / period
-  for place in Place.all {
-    placed = score + @place_score(place, onset)
-    var landed = @landed
-    landed[Int(place)] += 1
-    tick = if @latest is some(latest) { nearest_tick(place, latest, elapsed) } else { place.tick }
-    landing = Landing { time: onset.time, tick }
-    if @latest is some(latest) and elapsed < F64(pause_beats) {
-      if place == :beat and @hesitated(latest, onset, onsets) is some((late, filter, density)) {
-        guesses.push(Guess {
-          filter,
-          latest: late,
-          landed,
-          has_hesitated: true,
-          score: placed + hesitation_chance.ln() + density,
-          parent,
-        })
-      }
-
-      if not can_follow(latest, landing) { continue }
-      beats = F64(tick - latest.tick) / F64(ticks_per_beat)
-      for (prior, cost) in [(@filter, 0.0), (@filter.lurched(), lurch_chance.ln())] {
-        (filter, density) = prior.advanced(beats).corrected(time) else continue
-        guesses.push(Guess {
-          filter,
-          latest: landing,
-          landed,
-          has_hesitated: @has_hesitated,
-          score: placed + cost + density,
-          parent,
-        })
-      }
-    } else {
-      filter = Filter.starting(time, period)
-      latest = Landing { ..landing, resumes: true }
-      guesses.push(Guess { ..self, filter, latest, landed, score: placed - period.ln(), parent })
-    }
+  waited = Guess { ..self, score: @score + @wait_score(onset), parent }
+  guesses.push(waited.as_stray())
+  if @latest is some(latest) and @beats_until(onset) < F64(pause_beats) {
+    if waited.as_hesitation(latest, onset, onsets) is some(late) { guesses.push(late) }
+    for place in Place.all { waited.add_landings(place, latest, onset, edit guesses) }
+  } else {
+    for place in Place.all { guesses.push(waited.as_fresh_start(place, onset)) }
   }
 }
 
-// Reads a drip as a beat that came late, if the drips on both sides of it keep to one pace. Returns
-// its landing, the filter after it, and the density that it would have had on time.
-fn Guess.hesitated(
+fn Guess.as_stray(self) -> Guess { Guess { ..self, score: @score + stray_share.ln() } }
+
+// Reads a drip as falling on this place as the beat goes on, both at its pace and after a lurch.
+// Either is left out if the drip is too far off.
+fn Guess.add_landings(
   self,
+  place: Place,
   latest: Landing,
   onset: Onset,
-  onsets: [Onset],
-) -> (Landing, Filter, F64)? {
+  edit guesses: List<Guess>,
+) {
+  landing = Landing { time: onset.time, tick: nearest_tick(place, latest, @beats_until(onset)) }
+  if not can_follow(latest, landing) { return }
+  beats = F64(landing.tick - latest.tick) / F64(ticks_per_beat)
+  placed = @placed_on(place, onset)
+  for (prior, cost) in [(@filter, 0.0), (@filter.lurched(), lurch_chance.ln())] {
+    (filter, density) = prior.advanced(beats).corrected(in_seconds(onset.time)) else continue
+    guesses.push(placed.moved_to(landing, filter, density, cost))
+  }
+}
+
+// Reads a drip as the first of all, or the first after a pause, which could come anywhere in a
+// beat.
+fn Guess.as_fresh_start(self, place: Place, onset: Onset) -> Guess {
+  tick = @latest.map(latest => nearest_tick(place, latest, @beats_until(onset))) else place.tick
+  landing = Landing { time: onset.time, tick, resumes: true }
+  filter = Filter.starting(in_seconds(onset.time), @filter.period)
+  @placed_on(place, onset).moved_to(landing, filter, density: -@filter.period.ln())
+}
+
+// Reads a drip as a beat that came late, if the drips on both sides of it keep to one pace. It's
+// scored by the density that it would have had on time.
+fn Guess.as_hesitation(self, latest: Landing, onset: Onset, onsets: [Onset]) -> Guess? {
   time = in_seconds(onset.time)
-  tick = nearest_tick(:beat, latest, (time - @filter.time) / @filter.period - 0.5)
+  tick = nearest_tick(:beat, latest, @beats_until(onset) - 0.5)
   landing = Landing { time: onset.time, tick, resumes: true }
   if not can_follow(latest, landing) { return none }
   due = @filter.advanced(F64(tick - latest.tick) / F64(ticks_per_beat))
@@ -243,8 +241,21 @@ fn Guess.hesitated(
   }
 
   (_, density) = try due.corrected(due.time)
-  time_variance = (jitter * due.period).powi(2)
-  (landing, Filter { ..due, time, time_variance, covariance: 0.0 }, density)
+  filter = Filter { ..due, time, time_variance: (jitter * due.period).powi(2), covariance: 0.0 }
+  late = @placed_on(:beat, onset).moved_to(landing, filter, density, cost: hesitation_chance.ln())
+  Guess { ..late, has_hesitated: true }
+}
+
+// Every landing takes these two steps. The first scores the drip's place in the beat.
+fn Guess.placed_on(self, place: Place, onset: Onset) -> Guess {
+  var placed = Guess { ..self, score: @score + @place_score(place, onset) }
+  placed.landed[Int(place)] += 1
+  placed
+}
+
+// The second scores its timing. The cost is that of any lurch or hesitation that it took.
+fn Guess.moved_to(self, landing: Landing, filter: Filter, density: F64, cost: F64 = 0.0) -> Guess {
+  Guess { ..self, filter, latest: landing, score: @score + cost + density }
 }
 
 // Whether there's a drip near at least two of the three steps from `start`, forward or back.
