@@ -5,6 +5,19 @@ pub fn samples_in(wav: [u8]) -> List<Int> {
   wav[44..].chunks(2).map(pair => Int(i16.wrap(pair.le16(0) else panic("half a sample"))))
 }
 
+// Returns the samples at which a drip's click begins. Nothing else makes the signal bend so
+// sharply.
+pub fn clicks_in(samples: [Int]) -> List<Int> {
+  var clicks = List<Int>(), before = (0, 0)
+  for at, sample in samples {
+    bend = sample - 2 * before.1 + before.0
+    if bend.abs() > 1000 and at > (clicks.last() else -3000) + 2000 { clicks.push(at) }
+    before = (before.1, sample)
+  }
+
+  clicks
+}
+
 pub fn position_of(seconds: F64) -> Int {
   (seconds * 44_100.0).round().to_int() else panic("not a time")
 }

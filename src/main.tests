@@ -19,12 +19,38 @@ const waltz_report = """
      4     4.50  120 | O .         |
   """
 
+const stem_files = ["tap-drips.wav", "tap-bass.wav", "tap-chords.wav"]
+
 fn with_tool(scene: fn()) {
   scenarios.run(main, autostart: false, files: [("tap.txt", waltz)], scene)
 }
 
 fn refusal(exit_code: u8, message: Str) -> CommandResult {
   CommandResult { exit_code, stderr: "waltz: {message}\n" }
+}
+
+// Runs the tool on this list, as tap.txt, and expects it to succeed with just this report.
+fn expect_report(list: Str, expected: Str, options: Str = "") {
+  write_file("tap.txt", list)
+  expect run_command("tap.txt {options}") == CommandResult { stdout: expected }
+}
+
+fn saved(name: Str) -> List<u8> { read_file_bytes(name) else panic("it wasn't saved") }
+
+fn saved_samples(name: Str) -> List<Int> { ears.samples_in(saved(name)) }
+
+// Returns a list in which drips of these strengths take turns, at these times.
+fn list_of(times: [F64], strengths: [F64]) -> Text {
+  var list = ""
+  for i, time in times {
+    list.add("{time.to_fixed(3)} {strengths[i % strengths.size]}\n")
+  }
+
+  list
+}
+
+fn steady(start: F64, period: F64, count: Int) -> List<F64> {
+  List.filled_by(count, i => start + period * F64(i))
 }
 
 test "reads a file or standard input" with scenarios {
@@ -99,25 +125,11 @@ test "commas part the fields if there's a heading or a decimal point" with scena
   })
 }
 
-// Returns the samples at which a drip's click begins. Nothing else makes the signal bend so
-// sharply.
-fn saved_clicks(name: Str = "waltz.wav") -> List<Int> {
-  wav = read_file_bytes(name) else panic("no sound was saved")
-  var clicks = List<Int>(), before = (0, 0)
-  for at in 0..(wav.size - 44) / 2 {
-    sample = Int(i16.wrap(wav.le16(44 + 2 * at) else panic("the samples are whole")))
-    bend = sample - 2 * before.1 + before.0
-    if bend.abs() > 1000 and at > (clicks.last() else -3000) + 2000 { clicks.push(at) }
-    before = (before.1, sample)
-  }
-
-  clicks
-}
-
 test "every drip is heard at its time in the saved sound" with scenarios {
   with_tool(() => {
     expect run_command("tap.txt").exit_code == 0
-    expect saved_clicks() == drips.parse(waltz).map(drip => drip.time * 441 / 10_000)
+    expect ears.clicks_in(saved_samples("waltz.wav"))
+      == drips.parse(waltz).map(drip => drip.time * 441 / 10_000)
   })
 }
 
@@ -160,10 +172,9 @@ fn band_part(per_bar: Int) -> List<List<Int>> {
 test "the saved sound has the bass and chords on the beats of a slowing tap" with scenarios {
   per_bar = each(2, 3, 4)
   with_tool(() => {
-    lines =
-      List.filled_by(13, beat => "{slowing_beats[beat]} {if beat % per_bar == 0 { 9 } else { 4 }}")
-    expect run_command("-", input: lines.join("\n")).exit_code == 0
-    samples = ears.samples_in(read_file_bytes("waltz.wav") else panic("no sound was saved"))
+    list = list_of(slowing_beats, [9.0, 4.0, 4.0, 4.0][..per_bar])
+    expect run_command("-", input: list).exit_code == 0
+    samples = saved_samples("waltz.wav")
     for beat, pitches in band_part(per_bar) {
       time = slowing_beats[beat]
       for pitch in pitches {
@@ -257,19 +268,11 @@ test "two new names for one file are noticed on a disk that ignores case" with s
   })
 }
 
-// Returns the list of a tap in threes, with two faint splashes at these delays after each drip.
-fn splashing(times: [F64], first: F64, second: F64) -> Text {
-  var list = ""
-  for i, time in times {
-    list.add("{time} {[9, 4, 5][i % 3]}\n")
-    list.add("{(time + first).to_fixed(2)} 2\n{(time + second).to_fixed(2)} 1\n")
-  }
-
-  list
-}
-
 test "--splash keeps splashes from hiding a slow tap" with scenarios {
   times = [1.0, 4.0, 7.05, 10.15, 13.3, 16.5, 19.75, 23.05, 26.4, 29.8, 33.25, 36.75]
+  list = list_of(times, [9.0, 4.0, 5.0])
+    + list_of(times.map(time => time + 0.1), [2.0])
+    + list_of(times.map(time => time + 0.18), [1.0])
   expected = """
     36 drips: 36 on beats or their halves, and 0 stray.
     Splashes left out of the pulse: 24.
@@ -290,14 +293,14 @@ test "--splash keeps splashes from hiding a slow tap" with scenarios {
 
     """
 
-  with_tool(() => {
-    write_file("tap.txt", splashing(times, 0.1, 0.18))
-    expect run_command("tap.txt --splash 0.3") == CommandResult { stdout: expected }
-  })
+  with_tool(() => expect_report(list, expected, "--splash 0.3"))
 }
 
 test "a splash that's on no subdivision is a stray" with scenarios {
   times = [1.0, 3.0, 5.05, 7.15, 9.3, 11.5, 13.75, 16.05, 18.4]
+  list = list_of(times, [9.0, 4.0, 5.0])
+    + list_of(times.map(time => time + 0.15), [2.0])
+    + list_of(times.map(time => time + 0.3), [1.0])
   expected = """
     27 drips: 18 on beats or their halves, and 9 stray.
     Splashes left out of the pulse: 18.
@@ -313,10 +316,7 @@ test "a splash that's on no subdivision is a stray" with scenarios {
 
     """
 
-  with_tool(() => {
-    write_file("tap.txt", splashing(times, 0.15, 0.3))
-    expect run_command("tap.txt --splash 0.3") == CommandResult { stdout: expected }
-  })
+  with_tool(() => expect_report(list, expected, "--splash 0.3"))
 }
 
 test "a splash is printed as weak however strong it is, and after its drip" with scenarios {
@@ -370,7 +370,7 @@ test "every splash is heard at its time and drawn once, even beyond the last bea
   with_tool(() => {
     result = run_command("- --splash 2 --meter {each(2, 3, 4)}", input: list)
     expect result.stdout.contains("out of the pulse: 4.\nThe pulse starts at 120 bpm")
-    expect saved_clicks() == times.map(time => time * 441 / 10_000)
+    expect ears.clicks_in(saved_samples("waltz.wav")) == times.map(time => time * 441 / 10_000)
 
     drawn = read_file("waltz.svg") else panic("no chart was saved")
     expect drawn.count("<title>drip ") == times.size
@@ -378,25 +378,22 @@ test "every splash is heard at its time and drawn once, even beyond the last bea
   })
 }
 
-const stem_files = ["tap-drips.wav", "tap-bass.wav", "tap-chords.wav"]
-
-fn saved(name: Str) -> List<u8> { read_file_bytes(name) else panic("it wasn't saved") }
-
 test "the stems add up to the mix, and only the first has the drips" with scenarios {
   with_tool(() => {
     expect run_command("tap.txt --stems tap {each("", "--meter 4 --splash 0.3")}").exit_code == 0
-    var rest = ears.samples_in(saved("waltz.wav"))
+    var rest = saved_samples("waltz.wav")
     for name in stem_files {
       expect saved(name)[..44] == saved("waltz.wav")[..44]
-      for i, sample in ears.samples_in(saved(name)) { rest[i] -= sample }
+      for i, sample in saved_samples(name) { rest[i] -= sample }
     }
 
     expect rest.all(sample => sample.abs() <= 2)
-    expect saved_clicks("tap-drips.wav") == drips.parse(waltz).map(drip => drip.time * 441 / 10_000)
-    expect saved_clicks("tap-bass.wav").is_empty() and saved_clicks("tap-chords.wav").is_empty()
+    (bass, chords) = (saved_samples("tap-bass.wav"), saved_samples("tap-chords.wav"))
+    expect ears.clicks_in(saved_samples("tap-drips.wav"))
+      == drips.parse(waltz).map(drip => drip.time * 441 / 10_000)
+    expect ears.clicks_in(bass).is_empty() and ears.clicks_in(chords).is_empty()
 
     // The last bar has both a bass note and a chord.
-    (bass, chords) = (ears.samples_in(saved(stem_files[1])), ears.samples_in(saved(stem_files[2])))
     expect ears.level(bass, 38, 4.6, 5.6) > 0.01 and ears.level(chords, 38, 4.6, 5.6) < 0.001
     expect ears.level(chords, 65, 4.6, 5.6) > 0.005 and ears.level(bass, 65, 4.6, 5.6) < 0.001
   })
@@ -454,8 +451,7 @@ test "--midi saves a slowing tap's tempos and notes, and counts them" with scena
     """
 
   with_tool(() => {
-    write_file("tap.txt", list)
-    expect run_command("tap.txt --midi tap.mid --stems tap") == CommandResult { stdout: expected }
+    expect_report(list, expected, "--midi tap.mid --stems tap")
     song = player.play(saved("tap.mid"))
     expect song.parts.map(part => part.notes.size) == [26, 1, 8, 39]
     expect (song.parts[1].notes[0].start - 5_420_000).abs() < 100
@@ -486,9 +482,7 @@ test "--midi works with --meter and --splash" with scenarios {
     """
 
   with_tool(() => {
-    write_file("tap.txt", list)
-    expect run_command("tap.txt --midi tap.mid --meter 4 --splash 0.2")
-      == CommandResult { stdout: expected }
+    expect_report(list, expected, "--midi tap.mid --meter 4 --splash 0.2")
     song = player.play(saved("tap.mid"))
     expect song.parts.map(part => part.notes.size) == [12, 4, 5, 15]
     expect song.bars.last_items(3).map(bar => (bar.time, bar.count))
@@ -529,6 +523,7 @@ test "a piped run replaces an earlier MIDI file" with scenarios {
 
 test "a tap that's too slow for MIDI saves nothing, but can have stems" with scenarios {
   set_time_limit(120s)
+  list = list_of(steady(1.0, 20.0, 9), [9.0, 4.0, 5.0])
   expected = """
     9 drips: 9 on beats or their halves, and 0 stray.
     The pulse starts at 3.0 bpm and ends at 3.0.
@@ -544,13 +539,13 @@ test "a tap that's too slow for MIDI saves nothing, but can have stems" with sce
     """
 
   with_tool(() => {
-    write_file("tap.txt", "1 9\n21 4\n41 5\n61 9\n81 4\n101 5\n121 9\n141 4\n161 5\n")
+    write_file("tap.txt", list)
     expect run_command("tap.txt --midi tap.mid --stems tap")
       == refusal(1, "bar 1 has a beat of over 16.777215 seconds, which MIDI can't hold")
     expect ["tap.mid", "waltz.wav", "waltz.svg", "tap-drips.wav"].all(
       name => read_file_bytes(name) is none
     )
-    expect run_command("tap.txt --stems tap") == CommandResult { stdout: expected }
+    expect_report(list, expected, "--stems tap")
   })
 }
 
@@ -597,10 +592,7 @@ test "--downbeat begins a bar with a drip, and leaves a pickup" with scenarios {
 
     """
 
-  with_tool(() => {
-    write_file("tap.txt", list)
-    expect run_command("tap.txt --downbeat 1.5") == CommandResult { stdout: expected }
-  })
+  with_tool(() => expect_report(list, expected, "--downbeat 1.5"))
 }
 
 const uneven_waltz = "1 9\n1.5 4\n2.01 5\n2.53 9\n3.06 4\n3.33 2\n3.6 5\n4.15 9\n4.71 4\n"
@@ -626,9 +618,11 @@ test "--downbeat works with --meter, and the MIDI file has the new bars" with sc
     """
 
   with_tool(() => {
-    write_file("tap.txt", uneven_waltz)
-    expect run_command("tap.txt --meter 4 --midi tap.mid --downbeat 8.96 --downbeat 4.12")
-      == CommandResult { stdout: expected }
+    expect_report(
+      uneven_waltz,
+      expected,
+      "--meter 4 --midi tap.mid --downbeat 8.96 --downbeat 4.12",
+    )
     song = player.play(saved("tap.mid"))
     expect song.markers[1..]
       == [("Bar 1", 2_010_000), ("Bar 2", 4_150_000), ("Bar 3", 6_450_000), ("Bar 4", 8_910_000)]
@@ -662,11 +656,7 @@ test "a pause is fitted between downbeats, which can be repeated and in any orde
 
     """
 
-  with_tool(() => {
-    write_file("tap.txt", list)
-    expect run_command("tap.txt --downbeat 10 --downbeat 1.5 --downbeat 10.01")
-      == CommandResult { stdout: expected }
-  })
+  with_tool(() => expect_report(list, expected, "--downbeat 10 --downbeat 1.5 --downbeat 10.01"))
 }
 
 test "a phrase with no named drip goes by its accents" with scenarios {
@@ -693,10 +683,7 @@ test "a phrase with no named drip goes by its accents" with scenarios {
 
     """
 
-  with_tool(() => {
-    write_file("tap.txt", list)
-    expect run_command("tap.txt --downbeat 11.5") == CommandResult { stdout: expected }
-  })
+  with_tool(() => expect_report(list, expected, "--downbeat 11.5"))
 }
 
 test "--downbeat passes over splashes" with scenarios {
@@ -718,10 +705,7 @@ test "--downbeat passes over splashes" with scenarios {
 
     """
 
-  with_tool(() => {
-    write_file("tap.txt", list)
-    expect run_command("tap.txt --splash 0.2 --downbeat 3.06") == CommandResult { stdout: expected }
-  })
+  with_tool(() => expect_report(list, expected, "--splash 0.2 --downbeat 3.06"))
 }
 
 test "a downbeat that can't be used is refused with its reason, and nothing is saved"
@@ -777,31 +761,10 @@ test "the picture and the band follow a named downbeat" with scenarios {
 
     // Bar 1 is in D minor, and bar 2 in A7.
     for name in ["waltz.wav", "tap-bass.wav"] {
-      samples = ears.samples_in(saved(name))
+      samples = saved_samples(name)
       expect ears.is_struck(samples, 38, 0.5) and ears.is_struck(samples, 45, 2.0)
       expect not ears.is_struck(samples, 43, 1.5)
     }
-  })
-}
-
-// Returns a list in which drips of these strengths take turns, at these times.
-fn list_of(times: [F64], strengths: [F64]) -> Text {
-  var list = ""
-  for i, time in times {
-    list.add("{time.to_fixed(3)} {strengths[i % strengths.size]}\n")
-  }
-
-  list
-}
-
-fn steady(start: F64, period: F64, count: Int) -> List<F64> {
-  List.filled_by(count, i => start + period * F64(i))
-}
-
-fn expect_report(list: Str, expected: Str, options: Str = "") {
-  with_tool(() => {
-    write_file("tap.txt", list)
-    expect run_command("tap.txt {options}") == CommandResult { stdout: expected }
   })
 }
 
@@ -826,7 +789,7 @@ test "a dotted rhythm is charted on quarters" with scenarios {
     """
 
   beats = list_of(steady(1.0, 0.6, 24), [1.0, 0.6, 0.6])
-  expect_report(beats + list_of(steady(1.45, 1.8, 8), [0.2]), expected)
+  with_tool(() => expect_report(beats + list_of(steady(1.45, 1.8, 8), [0.2]), expected))
 }
 
 test "a pause before the last drip doesn't change the tempo that the pulse ends at" with scenarios {
@@ -848,7 +811,7 @@ test "a pause before the last drip doesn't change the tempo that the pulse ends 
 
     """
 
-  expect_report(list_of(steady(1.0, 0.5, 12) + [9.5], [1.0, 0.4, 0.4]), expected)
+  with_tool(() => expect_report(list_of(steady(1.0, 0.5, 12) + [9.5], [1.0, 0.4, 0.4]), expected))
 }
 
 test "a pause after the first drip doesn't change the tempo that the pulse starts at"
@@ -874,7 +837,7 @@ test "a pause after the first drip doesn't change the tempo that the pulse start
 
     """
 
-  expect_report("1 1\n" + list_of(steady(4.5, 0.5, 24), [1.0, 0.4, 0.4]), expected)
+  with_tool(() => expect_report("1 1\n" + list_of(steady(4.5, 0.5, 24), [1.0, 0.4, 0.4]), expected))
 }
 
 test "a faint drip just after each beat doesn't double the tempo" with scenarios {
@@ -893,10 +856,8 @@ test "a faint drip just after each beat doesn't double the tempo" with scenarios
 
     """
 
-  expect_report(
-    list_of(steady(1.0, 1.0, 12), [1.0]) + list_of(steady(1.02, 1.0, 12), [0.2]),
-    expected,
-  )
+  list = list_of(steady(1.0, 1.0, 12), [1.0]) + list_of(steady(1.02, 1.0, 12), [0.2])
+  with_tool(() => expect_report(list, expected))
 }
 
 test "tripled drips have a clear pulse" with scenarios {
@@ -924,7 +885,7 @@ test "tripled drips have a clear pulse" with scenarios {
     """
 
   lists = [1.0, 1.015, 1.03].map(start => list_of(steady(start, 0.4, 24), [1.0, 0.5, 0.7, 0.5]))
-  expect_report(lists.join(""), expected)
+  with_tool(() => expect_report(lists.join(""), expected))
 }
 
 // A tap of 48 drips, in which the gap after the first 24 is longer by `extra` seconds.
@@ -976,7 +937,8 @@ test "a hesitation slows just its own bar" with scenarios {
 
     """
 
-  expect_report(list_of(steady(1.0, 0.5, 8) + steady(5.25, 0.5, 10), [1.0, 0.4, 0.4]), expected)
+  list = list_of(steady(1.0, 0.5, 8) + steady(5.25, 0.5, 10), [1.0, 0.4, 0.4])
+  with_tool(() => expect_report(list, expected))
 }
 
 test "triplets are charted on thirds" with scenarios {
@@ -998,7 +960,7 @@ test "triplets are charted on thirds" with scenarios {
     """
 
   beats = list_of(steady(1.0, 0.6, 18), [1.0, 0.4, 0.4])
-  expect_report(beats + list_of(steady(1.4, 1.8, 6), [0.2]), expected)
+  with_tool(() => expect_report(beats + list_of(steady(1.4, 1.8, 6), [0.2]), expected))
 }
 
 test "an early double gets a beat before the first, and one after a pause can be named"
@@ -1027,7 +989,7 @@ test "an early double gets a beat before the first, and one after a pause can be
     """
 
   beats = list_of(steady(1.0, 0.4, 12) + steady(8.6, 0.4, 12), [1.0, 0.4, 0.4])
-  expect_report(beats + list_of([0.965, 8.58], [0.2]), expected, "--downbeat 8.58")
+  with_tool(() => expect_report(beats + list_of([0.965, 8.58], [0.2]), expected, "--downbeat 8.58"))
 }
 
 test "a stray in a pause doesn't change the tempo that the pulse ends at" with scenarios {
@@ -1053,7 +1015,7 @@ test "a stray in a pause doesn't change the tempo that the pulse ends at" with s
     """
 
   beats = list_of(steady(1.0, 0.5, 18) + steady(14.5, 0.55, 3), [1.0, 0.4, 0.4])
-  expect_report(beats + "11.6 0.1\n", expected)
+  with_tool(() => expect_report(beats + "11.6 0.1\n", expected))
 }
 
 test "the beats go on to reach a splash beyond the last" with scenarios {
@@ -1074,7 +1036,7 @@ test "the beats go on to reach a splash beyond the last" with scenarios {
     """
 
   list = "1 3\n1.5 4\n2 5\n2.5 6\n3 7\n3.5 8\n4 9\n5.6 1\n"
-  expect_report(list, expected, "--splash 2 --meter 3")
+  with_tool(() => expect_report(list, expected, "--splash 2 --meter 3"))
 }
 
 test "drips with no clear pulse are charted by the best guess" with scenarios {
@@ -1096,7 +1058,7 @@ test "drips with no clear pulse are charted by the best guess" with scenarios {
 
   list = "0.19 9\n0.31 8\n0.85 2\n1.36 8\n1.56 4\n1.72 8\n2.16 9\n2.53 3\n2.71 3\n3.78 9\n"
     + "4.07 1\n4.68 2\n4.82 1\n5.05 1\n5.96 5\n6.33 7\n7.01 7\n7.31 8\n9.02 3\n10.13 2\n"
-  expect_report(list, expected)
+  with_tool(() => expect_report(list, expected))
 }
 
 test "a piped list that's named as an output is refused, and nothing is saved" with scenarios {
