@@ -1,11 +1,12 @@
-// These tests run the real main on a simulated machine.
+// These tests run the real main on a simulated machine. This file has the helpers, and the tests of
+// reading a list and of --meter. The others are in runs/, by subject.
 import server/scenarios { CommandResult, read_file, read_file_bytes, run_command, write_file }
 import ./ears
 import ./player
 
-const waltz = "0 9\n0.5 4\n1 4\n1.5 9\n2 4\n2.25 2\n2.5 4\n3 9\n3.5 4\n3.69 1\n4 4\n4.5 9\n"
+pub const waltz = "0 9\n0.5 4\n1 4\n1.5 9\n2 4\n2.25 2\n2.5 4\n3 9\n3.5 4\n3.69 1\n4 4\n4.5 9\n"
 
-const waltz_report = """
+pub const waltz_report = """
   12 drips: 11 on beats or their halves, and 1 stray.
   The pulse starts at 120 bpm and ends at 120.
   The beats group in threes.
@@ -19,28 +20,28 @@ const waltz_report = """
      4     4.50  120 | O .         |
   """
 
-const stem_files = ["tap-drips.wav", "tap-bass.wav", "tap-chords.wav"]
+pub const stem_files = ["tap-drips.wav", "tap-bass.wav", "tap-chords.wav"]
 
-fn with_tool(scene: fn()) {
+pub fn with_tool(scene: fn()) {
   scenarios.run(main, autostart: false, files: [("tap.txt", waltz)], scene)
 }
 
-fn refusal(exit_code: u8, message: Str) -> CommandResult {
+pub fn refusal(exit_code: u8, message: Str) -> CommandResult {
   CommandResult { exit_code, stderr: "waltz: {message}\n" }
 }
 
 // Runs the tool on this list, as tap.txt, and expects it to succeed with just this report.
-fn expect_report(list: Str, expected: Str, options: Str = "") {
+pub fn expect_report(list: Str, expected: Str, options: Str = "") {
   write_file("tap.txt", list)
   expect run_command("tap.txt {options}") == CommandResult { stdout: expected }
 }
 
-fn saved(name: Str) -> List<u8> { read_file_bytes(name) else panic("it wasn't saved") }
+pub fn saved(name: Str) -> List<u8> { read_file_bytes(name) else panic("it wasn't saved") }
 
-fn saved_samples(name: Str) -> List<Int> { ears.samples_in(saved(name)) }
+pub fn saved_samples(name: Str) -> List<Int> { ears.samples_in(saved(name)) }
 
 // Returns a list in which drips of these strengths take turns, at these times.
-fn list_of(times: [F64], strengths: [F64]) -> Text {
+pub fn list_of(times: [F64], strengths: [F64]) -> Text {
   var list = ""
   for i, time in times {
     list.add("{time.to_fixed(3)} {strengths[i % strengths.size]}\n")
@@ -49,7 +50,7 @@ fn list_of(times: [F64], strengths: [F64]) -> Text {
   list
 }
 
-fn steady(start: F64, period: F64, count: Int) -> List<F64> {
+pub fn steady(start: F64, period: F64, count: Int) -> List<F64> {
   List.filled_by(count, i => start + period * F64(i))
 }
 
@@ -768,256 +769,6 @@ test "the picture and the band follow a named downbeat" with scenarios {
   })
 }
 
-test "a dotted rhythm is charted on quarters" with scenarios {
-  expected = """
-    32 drips: 32 on beats or their quarters, and 0 stray.
-    The pulse starts at 100 bpm and ends at 100.
-    The beats group in threes.
-    Tempos weighed: 100 bpm (4.3), 200 bpm (2.2), 50 bpm (1.8)
-    Meters weighed: threes (100), twos (0), fours (0)
-
-     bar    start  bpm | 1 e & a 2 e & a 3 e & a | strays
-       1     1.00  100 | O . . o o . . . o . . . |
-       2     2.80  100 | O . . o o . . . o . . . |
-       3     4.60  100 | O . . o o . . . o . . . |
-       4     6.40  100 | O . . o o . . . o . . . |
-       5     8.20  100 | O . . o o . . . o . . . |
-       6    10.00  100 | O . . o o . . . o . . . |
-       7    11.80  100 | O . . o o . . . o . . . |
-       8    13.60  100 | O . . o o . . . o . . . |
-
-    """
-
-  beats = list_of(steady(1.0, 0.6, 24), [1.0, 0.6, 0.6])
-  with_tool(() => expect_report(beats + list_of(steady(1.45, 1.8, 8), [0.2]), expected))
-}
-
-test "a pause before the last drip doesn't change the tempo that the pulse ends at" with scenarios {
-  expected = """
-    13 drips: 13 on beats or their halves, and 0 stray.
-    The pulse starts at 120 bpm and ends at 120.
-    The beats group in threes.
-    Tempos weighed: 120 bpm (3.6), 60 bpm (1.8), 40 bpm (1.1)
-    Meters weighed: threes (100), fours (2), twos (1)
-
-     bar    start  bpm | 1 & 2 & 3 & | strays
-       1     1.00  120 | O . o . o . |
-       2     2.50  120 | O . o . o . |
-       3     4.00  120 | O . o . o . |
-       4     5.50  120 | O . o . o . |
-       5     7.00  144 | . . . . . . |
-       6     8.25  144 | . . . . . . |
-       7     9.50  120 | O .         |
-
-    """
-
-  with_tool(() => expect_report(list_of(steady(1.0, 0.5, 12) + [9.5], [1.0, 0.4, 0.4]), expected))
-}
-
-test "a pause after the first drip doesn't change the tempo that the pulse starts at"
-    with scenarios {
-  expected = """
-    25 drips: 25 on beats or their halves, and 0 stray.
-    The pulse starts at 120 bpm and ends at 120.
-    The beats group in threes.
-    Tempos weighed: 120 bpm (4.0), 60 bpm (2.2), 40 bpm (1.6)
-    Meters weighed: threes (100), fours (1), twos (0)
-
-     bar    start  bpm | 1 & 2 & 3 & | strays
-       1     1.00  106 | O . . . . . |
-       2     2.70  100 | . . . . . . |
-       3     4.50  120 | O . o . o . |
-       4     6.00  120 | O . o . o . |
-       5     7.50  120 | O . o . o . |
-       6     9.00  120 | O . o . o . |
-       7    10.50  120 | O . o . o . |
-       8    12.00  120 | O . o . o . |
-       9    13.50  120 | O . o . o . |
-      10    15.00  120 | O . o . o . |
-
-    """
-
-  with_tool(() => expect_report("1 1\n" + list_of(steady(4.5, 0.5, 24), [1.0, 0.4, 0.4]), expected))
-}
-
-test "a faint drip just after each beat doesn't double the tempo" with scenarios {
-  expected = """
-    24 drips: 24 on beats or their halves, and 0 stray.
-    The pulse starts at 60 bpm and ends at 60.
-    The beats group in threes, but twos and fours score nearly alike.
-    Tempos weighed: 60 bpm (3.0), 120 bpm (2.5), 30 bpm (1.7)
-    Meters weighed: threes (0), twos (0), fours (0)
-
-     bar    start  bpm | 1 & 2 & 3 & | strays
-       1     1.00   60 | Oo. Oo. Oo. |
-       2     4.00   60 | Oo. Oo. Oo. |
-       3     7.00   60 | Oo. Oo. Oo. |
-       4    10.00   60 | Oo. Oo. Oo. |
-
-    """
-
-  list = list_of(steady(1.0, 1.0, 12), [1.0]) + list_of(steady(1.02, 1.0, 12), [0.2])
-  with_tool(() => expect_report(list, expected))
-}
-
-test "tripled drips have a clear pulse" with scenarios {
-  expected = """
-    72 drips: 72 on beats or their halves, and 0 stray.
-    The pulse starts at 150 bpm and ends at 150.
-    The beats group in fours.
-    Tempos weighed: 150 bpm (4.1), 75 bpm (3.6), 50 bpm (1.6)
-    Meters weighed: fours (99), twos (73), threes (0)
-
-     bar    start  bpm | 1 & 2 & 3 & 4 & | strays
-       1     1.00  150 | OO. oo. oo. oo. |
-                       | O   o   o   o   |
-       2     2.60  150 | OO. oo. oo. oo. |
-                       | O   o   o   o   |
-       3     4.20  150 | OO. oo. oo. oo. |
-                       | O   o   o   o   |
-       4     5.80  150 | OO. oo. oo. oo. |
-                       | O   o   o   o   |
-       5     7.40  150 | OO. oo. oo. oo. |
-                       | O   o   o   o   |
-       6     9.00  150 | OO. oo. oo. oo. |
-                       | O   o   o   o   |
-
-    """
-
-  lists = [1.0, 1.015, 1.03].map(start => list_of(steady(start, 0.4, 24), [1.0, 0.5, 0.7, 0.5]))
-  with_tool(() => expect_report(lists.join(""), expected))
-}
-
-// A tap of 48 drips, in which the gap after the first 24 is longer by `extra` seconds.
-fn hesitating(period: F64, extra: F64, strengths: [F64]) -> Text {
-  list_of(steady(1.0, period, 24) + steady(1.0 + 24.0 * period + extra, period, 24), strengths)
-}
-
-test "one hesitation is a long beat, and the count runs on through it" with scenarios {
-  (list, bpm, bar, bars, downbeats, count) = each(
-    (hesitating(1.0, 0.5, [1.0, 0.4, 0.4]), 60, "| O . o . o . |", 16, "1 --downbeat 2", 2),
-    (hesitating(0.5, 0.25, [1.0, 0.4, 0.4]), 120, "| O . o . o . |", 16, "2.5 --downbeat 13.75", 2),
-    (
-      hesitating(0.5, 0.2, [1.0, 0.4, 0.6, 0.4]),
-      120,
-      "| O . o . o . o . |",
-      12,
-      "1 --downbeat 14.2",
-      3,
-    ),
-  )
-
-  with_tool(() => {
-    write_file("tap.txt", list)
-    printed = run_command("tap.txt").stdout
-    expect printed.contains("The pulse starts at {bpm} bpm and ends at {bpm}.")
-    expect printed.count(bar) == bars
-
-    refused = run_command("tap.txt --downbeat {downbeats}")
-    expect refused.exit_code == 1 and refused.stdout == ""
-    expect refused.stderr.contains("is on count {count} ")
-  })
-}
-
-test "a hesitation slows just its own bar" with scenarios {
-  expected = """
-    18 drips: 18 on beats or their halves, and 0 stray.
-    The pulse starts at 120 bpm and ends at 120.
-    The beats group in threes.
-    Tempos weighed: 120 bpm (4.2), 60 bpm (2.6), 40 bpm (1.4)
-    Meters weighed: threes (100), fours (2), twos (0)
-
-     bar    start  bpm | 1 & 2 & 3 & | strays
-       1     1.00  120 | O . o . o . |
-       2     2.50  120 | O . o . o . |
-       3     4.00  103 | O . o . o . |
-       4     5.75  120 | O . o . o . |
-       5     7.25  120 | O . o . o . |
-       6     8.75  120 | O . o . o . |
-
-    """
-
-  list = list_of(steady(1.0, 0.5, 8) + steady(5.25, 0.5, 10), [1.0, 0.4, 0.4])
-  with_tool(() => expect_report(list, expected))
-}
-
-test "triplets are charted on thirds" with scenarios {
-  expected = """
-    24 drips: 24 on beats or their thirds, and 0 stray.
-    The pulse starts at 100 bpm and ends at 100.
-    The beats group in threes.
-    Tempos weighed: 100 bpm (4.3), 50 bpm (1.8), 200 bpm (1.6)
-    Meters weighed: threes (100), fours (2), twos (0)
-
-     bar    start  bpm | 1 & a 2 & a 3 & a | strays
-       1     1.00  100 | O . o o . . o . . |
-       2     2.80  100 | O . o o . . o . . |
-       3     4.60  100 | O . o o . . o . . |
-       4     6.40  100 | O . o o . . o . . |
-       5     8.20  100 | O . o o . . o . . |
-       6    10.00  100 | O . o o . . o . . |
-
-    """
-
-  beats = list_of(steady(1.0, 0.6, 18), [1.0, 0.4, 0.4])
-  with_tool(() => expect_report(beats + list_of(steady(1.4, 1.8, 6), [0.2]), expected))
-}
-
-test "an early double gets a beat before the first, and one after a pause can be named"
-    with scenarios {
-  expected = """
-    26 drips: 25 on beats or their halves, and 1 stray.
-    The pulse starts at 150 bpm and ends at 150.
-    The beats group in threes.
-    Downbeats as you asked: 8.580.
-    Tempos weighed: 150 bpm (3.7), 75 bpm (1.9), 50 bpm (1.1)
-    Meters weighed: threes (100), twos (0), fours (0)
-
-     bar    start  bpm | 1 & 2 & 3 & | strays
-       0     0.60  150 |         . . | x0.965
-       1     1.00  150 | O . o . o . |
-       2     2.20  150 | O . o . o . |
-       3     3.40  150 | O . o . o . |
-       4     4.60  150 | O . o . o . |
-       5     5.80  125 | . . . . . . |
-       6     7.24  132 | . . . . . . |
-       7     8.60  150 | oO. o . o . |
-       8     9.80  150 | O . o . o . |
-       9    11.00  150 | O . o . o . |
-      10    12.20  150 | O . o . o . |
-
-    """
-
-  beats = list_of(steady(1.0, 0.4, 12) + steady(8.6, 0.4, 12), [1.0, 0.4, 0.4])
-  with_tool(() => expect_report(beats + list_of([0.965, 8.58], [0.2]), expected, "--downbeat 8.58"))
-}
-
-test "a stray in a pause doesn't change the tempo that the pulse ends at" with scenarios {
-  expected = """
-    22 drips: 21 on beats or their halves, and 1 stray.
-    The pulse starts at 120 bpm and ends at 109.
-    The beats group in threes.
-    Tempos weighed: 120 bpm (2.4), 60 bpm (1.8), 40 bpm (1.3)
-    Meters weighed: threes (36), fours (3), twos (0)
-
-     bar    start  bpm | 1 & 2 & 3 & | strays
-       1     1.00  120 | O . o . o . |
-       2     2.50  120 | O . o . o . |
-       3     4.00  120 | O . o . o . |
-       4     5.50  120 | O . o . o . |
-       5     7.00  120 | O . o . o . |
-       6     8.50  120 | O . o . o . |
-       7     9.99  121 | . . . . . . |
-       8    11.48  119 | . . . . . . | x11.600
-       9    12.99  119 | . . . . . . |
-      10    14.50  109 | O . o . o . |
-
-    """
-
-  beats = list_of(steady(1.0, 0.5, 18) + steady(14.5, 0.55, 3), [1.0, 0.4, 0.4])
-  with_tool(() => expect_report(beats + "11.6 0.1\n", expected))
-}
-
 test "the beats go on to reach a splash beyond the last" with scenarios {
   expected = """
     8 drips: 7 on beats or their halves, and 1 stray.
@@ -1037,28 +788,6 @@ test "the beats go on to reach a splash beyond the last" with scenarios {
 
   list = "1 3\n1.5 4\n2 5\n2.5 6\n3 7\n3.5 8\n4 9\n5.6 1\n"
   with_tool(() => expect_report(list, expected, "--splash 2 --meter 3"))
-}
-
-test "drips with no clear pulse are charted by the best guess" with scenarios {
-  expected = """
-    20 drips: 16 on beats or their halves, and 4 stray.
-    There's no clear pulse. The best guess starts at 118 bpm and ends at 89.
-    The beats group in fours.
-    Tempos weighed: 100 bpm (0.6), 111 bpm (0.6), 54 bpm (0.3)
-    Meters weighed: fours (31), twos (16), threes (2)
-
-     bar    start  bpm | 1 & 2 & 3 & 4 & | strays
-       0    -0.17  118 |     . . O . o . | x0.190
-       1     1.36   99 | O O O . o . . . | x1.560 x2.530
-       2     3.78   94 | O o . o o . . o | x4.820
-       3     6.33   89 | O . O O . . . . |
-       4     9.02   81 | o . . o         |
-
-    """
-
-  list = "0.19 9\n0.31 8\n0.85 2\n1.36 8\n1.56 4\n1.72 8\n2.16 9\n2.53 3\n2.71 3\n3.78 9\n"
-    + "4.07 1\n4.68 2\n4.82 1\n5.05 1\n5.96 5\n6.33 7\n7.01 7\n7.31 8\n9.02 3\n10.13 2\n"
-  with_tool(() => expect_report(list, expected))
 }
 
 test "a piped list that's named as an output is refused, and nothing is saved" with scenarios {
