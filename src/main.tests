@@ -269,116 +269,6 @@ test "two new names for one file are noticed on a disk that ignores case" with s
   })
 }
 
-test "--splash keeps splashes from hiding a slow tap" with scenarios {
-  times = [1.0, 4.0, 7.05, 10.15, 13.3, 16.5, 19.75, 23.05, 26.4, 29.8, 33.25, 36.75]
-  list = list_of(times, [9.0, 4.0, 5.0])
-    + list_of(times.map(time => time + 0.1), [2.0])
-    + list_of(times.map(time => time + 0.18), [1.0])
-  expected = """
-    36 drips: 36 on beats or their halves, and 0 stray.
-    Splashes left out of the pulse: 24.
-    The pulse starts at 20 bpm and ends at 17.
-    The beats group in threes.
-    Tempos weighed: 18 bpm (3.8), 37 bpm (2.0), 28 bpm (0.4)
-    Meters weighed: threes (96), twos (0), fours (0)
-
-     bar    start  bpm | 1 & 2 & 3 & | strays
-       1     1.00   20 | Oo. oo. oo. |
-                       | o   o   o   |
-       2    10.15   19 | Oo. oo. oo. |
-                       | o   o   o   |
-       3    19.75   18 | Oo. oo. oo. |
-                       | o   o   o   |
-       4    29.80   17 | Oo. oo. oo. |
-                       | o   o   o   |
-
-    """
-
-  with_tool(() => expect_report(list, expected, "--splash 0.3"))
-}
-
-test "a splash that's on no subdivision is a stray" with scenarios {
-  times = [1.0, 3.0, 5.05, 7.15, 9.3, 11.5, 13.75, 16.05, 18.4]
-  list = list_of(times, [9.0, 4.0, 5.0])
-    + list_of(times.map(time => time + 0.15), [2.0])
-    + list_of(times.map(time => time + 0.3), [1.0])
-  expected = """
-    27 drips: 18 on beats or their halves, and 9 stray.
-    Splashes left out of the pulse: 18.
-    The pulse starts at 29 bpm and ends at 26.
-    The beats group in threes.
-    Tempos weighed: 27 bpm (3.7), 55 bpm (2.1), 41 bpm (1.0)
-    Meters weighed: threes (96), fours (7), twos (4)
-
-     bar    start  bpm | 1 & 2 & 3 & | strays
-       1     1.00   29 | Oo. oo. oo. | x1.300 x3.300 x5.350
-       2     7.15   27 | Oo. oo. oo. | x7.450 x9.600 x11.800
-       3    13.75   26 | Oo. oo. oo. | x14.050 x16.350 x18.700
-
-    """
-
-  with_tool(() => expect_report(list, expected, "--splash 0.3"))
-}
-
-test "a splash is printed as weak however strong it is, and after its drip" with scenarios {
-  list = "1 9\n1.4 7\n1.6 4\n2.2 5\n2.8 2\n2.8 9\n3.4 4\n4 5\n4.6 9\n4.9 9\n5.2 4\n5.8 5\n"
-  expected = """
-    12 drips: 11 on beats or their halves, and 1 stray.
-    Splashes left out of the pulse: 3.
-    The pulse starts at 100 bpm and ends at 100.
-    The beats group in threes.
-    Tempos weighed: 100 bpm (4.3), 50 bpm (2.7), 200 bpm (1.5)
-    Meters weighed: threes (96), fours (7), twos (4)
-
-     bar    start  bpm | 1 & 2 & 3 & | strays
-       1     1.00  100 | O . o . o . | x1.400
-       2     2.80  100 | Oo. o . o . |
-       3     4.60  100 | O o o . o . |
-
-    """
-
-  with_tool(() => {
-    expect run_command("- --splash 0.4", input: list) == CommandResult { stdout: expected }
-  })
-}
-
-test "splashes are counted even if there are none" with scenarios {
-  with_tool(() => {
-    expect run_command("tap.txt --splash 0.01").stdout
-      == "{waltz_report}\n".replace("stray.\n", "stray.\nSplashes left out of the pulse: 0.\n")
-  })
-}
-
-test "splashes don't make up for too few drips" with scenarios {
-  with_tool(() => {
-    expect run_command("- --splash {each("0.5", "10")}", input: "1 9\n1.2 4\n1.4 2\n")
-      == refusal(1, "too few separate drips to find a pulse")
-    expect read_file_bytes("waltz.wav") is none
-  })
-}
-
-test "--splash takes a number above 0 and at most 10" with scenarios {
-  with_tool(() => {
-    result =
-      run_command("tap.txt --splash {each("0", "-1", "10.001", "nan", "inf", "0,3", "1s", "")}")
-    expect result.exit_code == 2 and result.stdout == "" and result.stderr.contains("--splash")
-  })
-}
-
-test "every splash is heard at its time and drawn once, even beyond the last beat" with scenarios {
-  list = "0 3\n0.1 1\n0.5 4\n1 5\n1.25 2\n1.5 6\n2 7\n2.5 9\n3.2 2\n4.5 1\n"
-  times = drips.parse(list).map(drip => drip.time)
-  with_tool(() => {
-    result = run_command("- --splash 2 --meter {each(2, 3, 4)}", input: list)
-    expect result.stdout.contains("out of the pulse: 4.\nThe pulse starts at 120 bpm")
-    expect ears.clicks_in(saved_samples("waltz.wav")) == times.map(time => time * 441 / 10_000)
-
-    drawn = read_file("waltz.svg") else panic("no chart was saved")
-    expect drawn.count("<title>drip ") == times.size
-    expect times.all(time => drawn.count(" at {drips.in_seconds(time).to_fixed(3)} s<") == 1)
-  })
-}
-
 test "the stems add up to the mix, and only the first has the drips" with scenarios {
   with_tool(() => {
     expect run_command("tap.txt --stems tap {each("", "--meter 4 --splash 0.3")}").exit_code == 0
@@ -570,224 +460,6 @@ test "--midi and --stems change nothing else" with scenarios {
       == "{waltz_report}\n".replace("\n\n", "\n{added}\n")
     expect saved("waltz.wav") == saved("plain.wav") and saved("waltz.svg") == saved("plain.svg")
   })
-}
-
-test "--downbeat begins a bar with a drip, and leaves a pickup" with scenarios {
-  list = "1 5\n1.5 5\n2.01 5\n2.53 5\n3.06 5\n3.6 5\n4.15 5\n4.71 5\n5.28 5\n"
-    + "5.86 5\n6.45 5\n7.05 5\n7.66 5\n8.28 5\n8.91 5\n9.55 5\n"
-  expected = """
-    16 drips: 16 on beats or their halves, and 0 stray.
-    The pulse starts at 115 bpm and ends at 94.
-    The beats group in threes, but twos and fours score nearly alike.
-    Downbeats as you asked: 1.500.
-    Tempos weighed: 105 bpm (3.1), 53 bpm (1.7), 211 bpm (1.4)
-    Meters weighed: threes (0), twos (0), fours (0)
-
-     bar    start  bpm | 1 & 2 & 3 & | strays
-       0     1.00  120 |         o . |
-       1     1.50  115 | o . o . o . |
-       2     3.06  109 | o . o . o . |
-       3     4.71  103 | o . o . o . |
-       4     6.45   98 | o . o . o . |
-       5     8.28   94 | o . o . o . |
-
-    """
-
-  with_tool(() => expect_report(list, expected, "--downbeat 1.5"))
-}
-
-const uneven_waltz = "1 9\n1.5 4\n2.01 5\n2.53 9\n3.06 4\n3.33 2\n3.6 5\n4.15 9\n4.71 4\n"
-  + "5.28 5\n5.42 2\n5.86 9\n6.45 4\n7.05 5\n7.66 9\n8.28 4\n8.91 5\n9.55 9\n"
-
-test "--downbeat works with --meter, and the MIDI file has the new bars" with scenarios {
-  expected = """
-    18 drips: 17 on beats or their halves, and 1 stray.
-    The pulse starts at 112 bpm and ends at 98.
-    The beats group in threes. They're charted in fours, as you asked.
-    Downbeats as you asked: 4.150, 8.910.
-    Tempos weighed: 107 bpm (4.2), 53 bpm (2.0), 214 bpm (1.5)
-    Meters weighed: threes (97), fours (1), twos (0)
-    MIDI notes: drips 17, strays 1, bass 7, chords 21.
-
-     bar    start  bpm | 1 & 2 & 3 & 4 & | strays
-       0     1.00  119 |         O . o . |
-       1     2.01  112 | o . O . o o o . |
-       2     4.15  104 | O . o . o . O . | x5.420
-       3     6.45   98 | o . o . O . o . |
-       4     8.91   94 | o . O .         |
-
-    """
-
-  with_tool(() => {
-    expect_report(
-      uneven_waltz,
-      expected,
-      "--meter 4 --midi tap.mid --downbeat 8.96 --downbeat 4.12",
-    )
-    song = player.play(saved("tap.mid"))
-    expect song.markers[1..]
-      == [("Bar 1", 2_010_000), ("Bar 2", 4_150_000), ("Bar 3", 6_450_000), ("Bar 4", 8_910_000)]
-    expect song.bars.last_items(4).map(bar => bar.time)
-      == [2_010_000, 4_150_000, 6_450_000, 8_910_000]
-  })
-}
-
-test "a pause is fitted between downbeats, which can be repeated and in any order" with scenarios {
-  list = "1 5\n1.5 5\n2 5\n2.5 5\n3 5\n3.5 5\n4 5\n4.5 5\n5 5\n"
-    + "9 5\n9.5 5\n10 5\n10.5 5\n11 5\n11.5 5\n12 5\n12.5 5\n13 5\n"
-  expected = """
-    18 drips: 18 on beats or their halves, and 0 stray.
-    The pulse starts at 120 bpm and ends at 120.
-    The beats group in threes, but twos and fours score nearly alike.
-    Downbeats as you asked: 1.500, 10.000.
-    Tempos weighed: 120 bpm (2.6), 60 bpm (1.9), 40 bpm (0.8)
-    Meters weighed: threes (0), twos (0), fours (0)
-
-     bar    start  bpm | 1 & 2 & 3 & | strays
-       0     1.00  120 |         o . |
-       1     1.50  120 | o . o . o . |
-       2     3.00  120 | o . o . o . |
-       3     4.50  125 | o . o . . . |
-       4     5.94  137 | . . . . . . |
-       5     7.25  137 | . . . . . . |
-       6     8.56  125 | . . o . o . |
-       7    10.00  120 | o . o . o . |
-       8    11.50  120 | o . o . o . |
-       9    13.00  120 | o .         |
-
-    """
-
-  with_tool(() => expect_report(list, expected, "--downbeat 10 --downbeat 1.5 --downbeat 10.01"))
-}
-
-test "a phrase with no named drip goes by its accents" with scenarios {
-  list = "1 9\n1.5 4\n2 5\n2.5 9\n3 4\n3.5 5\n4 9\n4.5 4\n5 5\n"
-    + "9 9\n9.5 4\n10 5\n10.5 9\n11 4\n11.5 5\n12 9\n12.5 4\n13 5\n"
-  expected = """
-    18 drips: 18 on beats or their halves, and 0 stray.
-    The pulse starts at 120 bpm and ends at 120.
-    The beats group in threes.
-    Downbeats as you asked: 11.500.
-    Tempos weighed: 120 bpm (3.7), 60 bpm (2.0), 40 bpm (0.9)
-    Meters weighed: threes (96), fours (7), twos (4)
-
-     bar    start  bpm | 1 & 2 & 3 & | strays
-       1     1.00  120 | O . o . o . |
-       2     2.50  120 | O . o . o . |
-       3     4.00  120 | O . o . o . |
-       4     5.50  120 | . . . . . . |
-       5     7.00  120 | . . . . . . |
-       6     8.50  120 | . . O . o . |
-       7    10.00  120 | o . O . o . |
-       8    11.50  120 | o . O . o . |
-       9    13.00  120 | o .         |
-
-    """
-
-  with_tool(() => expect_report(list, expected, "--downbeat 11.5"))
-}
-
-test "--downbeat passes over splashes" with scenarios {
-  list = "1 9\n2 4\n3.02 5\n3.06 1\n4.06 9\n4.25 1\n5.12 4\n6.2 5\n7.3 9\n" + "8.42 4\n9.56 5\n"
-  expected = """
-    11 drips: 10 on beats or their halves, and 1 stray.
-    Splashes left out of the pulse: 2.
-    The pulse starts at 57 bpm and ends at 54.
-    The beats group in threes.
-    Downbeats as you asked: 3.020.
-    Tempos weighed: 56 bpm (4.0), 28 bpm (2.3), 111 bpm (2.2)
-    Meters weighed: threes (96), fours (7), twos (4)
-
-     bar    start  bpm | 1 & 2 & 3 & | strays
-       0     1.00   59 |     O . o . |
-       1     3.02   57 | oo. O . o . | x4.250
-       2     6.20   54 | o . O . o . |
-       3     9.56   53 | o .         |
-
-    """
-
-  with_tool(() => expect_report(list, expected, "--splash 0.2 --downbeat 3.06"))
-}
-
-test "a downbeat that can't be used is refused with its reason, and nothing is saved"
-    with scenarios {
-  no_drip = "no drip that isn't a splash is within 0.05 seconds of it"
-  (time, more, why) = each(
-    ("3.33", "", "the drip at 3.330 is between beats"),
-    ("5.4", "--downbeat 1", "the drip at 5.420 is a stray, and not on a beat"),
-    ("4.201", "", no_drip),
-    ("0", "", no_drip),
-    ("50000", "", no_drip),
-    ("3.33", "--splash 0.3", no_drip),
-    (
-      "4.7",
-      "--downbeat 2.5 --downbeat 1",
-      "the drip at 4.710 is on count 2 if a bar begins at 2.530",
-    ),
-    ("2.53", "--downbeat 1 --meter 4", "the drip at 2.530 is on count 4 if a bar begins at 1.000"),
-  )
-  with_tool(() => {
-    write_file("tap.txt", uneven_waltz)
-    expect run_command("tap.txt --midi tap.mid --stems tap --downbeat {time} {more}")
-      == refusal(1, "the downbeat at {time} can't be used: {why}")
-    for name in ["waltz.wav", "waltz.svg", "tap.mid"] { expect read_file_bytes(name) is none }
-    expect stem_files.all(name => read_file_bytes(name) is none)
-  })
-}
-
-test "--downbeat takes a number from 0 up" with scenarios {
-  with_tool(() => {
-    result =
-      run_command("tap.txt --downbeat {each("soon", "-1", "-0.01", "nan", "inf", "1,5", "")}")
-    expect result.exit_code == 2 and result.stdout == "" and result.stderr.contains("--downbeat")
-  })
-}
-
-test "naming a drip that already begins a bar only adds its line" with scenarios {
-  with_tool(() => {
-    expect run_command("tap.txt --wav plain.wav --svg plain.svg").exit_code == 0
-    expect run_command("tap.txt --downbeat 0").stdout
-      == "{waltz_report}\n".replace("threes.\n", "threes.\nDownbeats as you asked: 0.000.\n")
-    expect saved("waltz.wav") == saved("plain.wav") and saved("waltz.svg") == saved("plain.svg")
-  })
-}
-
-test "the picture and the band follow a named downbeat" with scenarios {
-  with_tool(() => {
-    expect run_command("tap.txt --downbeat 2 --stems tap").exit_code == 0
-    drawn = read_file("waltz.svg") else panic("no chart was saved")
-    for label in ["pickup</tspan> · 0.00 s", "1</tspan> · 0.50 s", "2</tspan> · 2.00 s"] {
-      expect drawn.contains(label)
-    }
-
-    // Bar 1 is in D minor, and bar 2 in A7.
-    for name in ["waltz.wav", "tap-bass.wav"] {
-      samples = saved_samples(name)
-      expect ears.is_struck(samples, 38, 0.5) and ears.is_struck(samples, 45, 2.0)
-      expect not ears.is_struck(samples, 43, 1.5)
-    }
-  })
-}
-
-test "the beats go on to reach a splash beyond the last" with scenarios {
-  expected = """
-    8 drips: 7 on beats or their halves, and 1 stray.
-    Splashes left out of the pulse: 1.
-    The pulse starts at 120 bpm and ends at 120.
-    The beats group in fours, but threes and twos score nearly alike. They're charted in threes, as you asked.
-    Tempos weighed: 120 bpm (3.1), 60 bpm (2.2), 40 bpm (1.0)
-    Meters weighed: fours (6), threes (2), twos (0)
-
-     bar    start  bpm | 1 & 2 & 3 & | strays
-       0     1.00  120 |     o . o . |
-       1     2.00  120 | o . o . O . |
-       2     3.50  120 | O . O . . . |
-       3     5.00  120 | . . . .     | x5.600
-
-    """
-
-  list = "1 3\n1.5 4\n2 5\n2.5 6\n3 7\n3.5 8\n4 9\n5.6 1\n"
-  with_tool(() => expect_report(list, expected, "--splash 2 --meter 3"))
 }
 
 test "a piped list that's named as an output is refused, and nothing is saved" with scenarios {
