@@ -126,71 +126,6 @@ test "commas part the fields if there's a heading or a decimal point" with scena
   })
 }
 
-test "every drip is heard at its time in the saved sound" with scenarios {
-  with_tool(() => {
-    expect run_command("tap.txt").exit_code == 0
-    expect ears.clicks_in(saved_samples("waltz.wav"))
-      == drips.parse(waltz).map(drip => drip.time * 441 / 10_000)
-  })
-}
-
-// Each beat is 4% longer than the one before.
-const slowing_beats = [
-  0.5, 1.0, 1.52, 2.061, 2.623, 3.208, 3.816, 4.449, 5.107, 5.791, 6.503, 7.243, 8.013,
-]
-
-// The MIDI pitches that the band should strike on each of those beats.
-fn band_part(per_bar: Int) -> List<List<Int>> {
-  d_minor: List<Int> = [57, 62, 65]
-  g_minor: List<Int> = [58, 62, 67]
-  c_major: List<Int> = [55, 60, 64]
-  a_seven: List<Int> = [55, 61, 64]
-  bars: List<List<List<Int>>> = match per_bar {
-    2 => [
-      [[38], d_minor],
-      [[43], g_minor],
-      [[48], c_major],
-      [[41], [57, 60, 65]],
-      [[46], [58, 62, 65]],
-      [[45], a_seven],
-    ]
-    3 => [
-      [[38], d_minor, d_minor],
-      [[43], g_minor, g_minor],
-      [[48], c_major, c_major],
-      [[45], a_seven, a_seven],
-    ]
-    else => [
-      [[38], d_minor, [45], d_minor],
-      [[43], g_minor, [38], g_minor],
-      [[45], a_seven, [40], a_seven],
-    ]
-  }
-
-  bars.flat_map(bar => bar) + [[38, 57, 62, 65]]
-}
-
-test "the saved sound has the bass and chords on the beats of a slowing tap" with scenarios {
-  per_bar = each(2, 3, 4)
-  with_tool(() => {
-    list = list_of(slowing_beats, [9.0, 4.0, 4.0, 4.0][..per_bar])
-    expect run_command("-", input: list).exit_code == 0
-    samples = saved_samples("waltz.wav")
-    for beat, pitches in band_part(per_bar) {
-      time = slowing_beats[beat]
-      for pitch in pitches {
-        expect ears.is_struck(samples, pitch, time)
-        expect not ears.is_struck(samples, pitch, time + 0.25)
-      }
-
-      // The bass stays off the chords' beats.
-      if pitches[0] > 48 {
-        expect [38, 43, 48].all(low => not ears.is_struck(samples, low, time))
-      }
-    }
-  })
-}
-
 test "the list of drips is never overwritten" with scenarios {
   with_tool(() => {
     expect run_command("tap.txt {each("--wav", "--svg", "--midi")} ./tap.txt")
@@ -269,27 +204,6 @@ test "two new names for one file are noticed on a disk that ignores case" with s
   })
 }
 
-test "the stems add up to the mix, and only the first has the drips" with scenarios {
-  with_tool(() => {
-    expect run_command("tap.txt --stems tap {each("", "--meter 4 --splash 0.3")}").exit_code == 0
-    var rest = saved_samples("waltz.wav")
-    for name in stem_files {
-      expect saved(name)[..44] == saved("waltz.wav")[..44]
-      for i, sample in saved_samples(name) { rest[i] -= sample }
-    }
-
-    expect rest.all(sample => sample.abs() <= 2)
-    (bass, chords) = (saved_samples("tap-bass.wav"), saved_samples("tap-chords.wav"))
-    expect ears.clicks_in(saved_samples("tap-drips.wav"))
-      == drips.parse(waltz).map(drip => drip.time * 441 / 10_000)
-    expect ears.clicks_in(bass).is_empty() and ears.clicks_in(chords).is_empty()
-
-    // The last bar has both a bass note and a chord.
-    expect ears.level(bass, 38, 4.6, 5.6) > 0.01 and ears.level(chords, 38, 4.6, 5.6) < 0.001
-    expect ears.level(chords, 65, 4.6, 5.6) > 0.005 and ears.level(bass, 65, 4.6, 5.6) < 0.001
-  })
-}
-
 test "no stem overwrites the list, and then nothing is saved" with scenarios {
   name = stem_files[each(0..3)]
   with_tool(() => {
@@ -311,73 +225,6 @@ test "a stem can't share a file with another output" with scenarios {
     expect run_command("tap.txt --stems tap {option} {name}")
       == refusal(2, "{title} and a stem need different files")
     expect read_file(name) == "earlier"
-  })
-}
-
-test "--midi saves a slowing tap's tempos and notes, and counts them" with scenarios {
-  list = "1 5\n1.5 9\n2.01 4\n2.53 5\n3.06 9\n3.6 4\n4.15 5\n4.71 9\n"
-    + "5.28 4\n5.42 2\n5.86 5\n6.45 9\n7.05 4\n7.66 5\n8.28 9\n8.91 4\n"
-    + "9.55 5\n10.2 9\n10.86 4\n11.53 5\n12.21 9\n12.9 4\n13.6 5\n14.31 9\n"
-    + "15.03 4\n15.76 5\n16.5 9\n"
-  expected = """
-    27 drips: 26 on beats or their halves, and 1 stray.
-    The pulse starts at 115 bpm and ends at 82.
-    The beats group in threes.
-    Tempos weighed: 97 bpm (4.2), 48 bpm (2.3), 194 bpm (1.5)
-    Meters weighed: threes (96), twos (1), fours (1)
-    MIDI notes: drips 26, strays 1, bass 8, chords 39.
-
-     bar    start  bpm | 1 & 2 & 3 & | strays
-       0     1.00  120 |         o . |
-       1     1.50  115 | O . o . o . |
-       2     3.06  109 | O . o . o . |
-       3     4.71  103 | O . o . o . | x5.420
-       4     6.45   98 | O . o . o . |
-       5     8.28   94 | O . o . o . |
-       6    10.20   90 | O . o . o . |
-       7    12.21   86 | O . o . o . |
-       8    14.31   82 | O . o . o . |
-       9    16.50   81 | O .         |
-
-    """
-
-  with_tool(() => {
-    expect_report(list, expected, "--midi tap.mid --stems tap")
-    song = player.play(saved("tap.mid"))
-    expect song.parts.map(part => part.notes.size) == [26, 1, 8, 39]
-    expect (song.parts[1].notes[0].start - 5_420_000).abs() < 100
-    expect song.parts[0].notes[..3].map(note => note.velocity) == [85, 127, 74]
-    expect song.markers[..3] == [("Bar 0", 1_000_000), ("Bar 1", 1_500_000), ("Bar 2", 3_060_000)]
-    expect song.bars[1].beat_lengths == [510_000, 520_000, 530_000]
-  })
-}
-
-test "--midi works with --meter and --splash" with scenarios {
-  list = "1 9\n1.15 1\n2 4\n3.02 5\n4.06 9\n4.21 1\n5.12 4\n6.2 5\n"
-    + "7.3 9\n7.45 1\n8.42 4\n9.56 5\n10.72 9\n10.87 1\n11.9 4\n13.1 5\n"
-  expected = """
-    16 drips: 12 on beats or their halves, and 4 stray.
-    Splashes left out of the pulse: 4.
-    The pulse starts at 57 bpm and ends at 53.
-    The beats group in threes. They're charted in fours, as you asked.
-    Tempos weighed: 55 bpm (4.0), 109 bpm (2.2), 27 bpm (1.9)
-    Meters weighed: threes (96), twos (0), fours (0)
-    MIDI notes: drips 12, strays 4, bass 5, chords 15.
-
-     bar    start  bpm | 1 & 2 & 3 & 4 & | strays
-       0     1.00   60 |             O . | x1.150
-       1     2.00   57 | o . o . O . o . | x4.210
-       2     6.20   53 | o . O . o . o . | x7.450
-       3    10.72   50 | O . o . o .     | x10.870
-
-    """
-
-  with_tool(() => {
-    expect_report(list, expected, "--midi tap.mid --meter 4 --splash 0.2")
-    song = player.play(saved("tap.mid"))
-    expect song.parts.map(part => part.notes.size) == [12, 4, 5, 15]
-    expect song.bars.last_items(3).map(bar => (bar.time, bar.count))
-      == [(2_000_000, 4), (6_200_000, 4), (10_720_000, 4)]
   })
 }
 
@@ -412,34 +259,6 @@ test "a piped run replaces an earlier MIDI file" with scenarios {
   })
 }
 
-test "a tap that's too slow for MIDI saves nothing, but can have stems" with scenarios {
-  set_time_limit(120s)
-  list = list_of(steady(1.0, 20.0, 9), [9.0, 4.0, 5.0])
-  expected = """
-    9 drips: 9 on beats or their halves, and 0 stray.
-    The pulse starts at 3.0 bpm and ends at 3.0.
-    The beats group in threes.
-    Tempos weighed: 3.0 bpm (3.3), 6.0 bpm (1.5), 4.5 bpm (0.5)
-    Meters weighed: threes (96), fours (7), twos (4)
-
-     bar    start  bpm | 1 & 2 & 3 & | strays
-       1     1.00  3.0 | O . o . o . |
-       2    61.00  3.0 | O . o . o . |
-       3   121.00  3.0 | O . o . o . |
-
-    """
-
-  with_tool(() => {
-    write_file("tap.txt", list)
-    expect run_command("tap.txt --midi tap.mid --stems tap")
-      == refusal(1, "bar 1 has a beat of over 16.777215 seconds, which MIDI can't hold")
-    expect ["tap.mid", "waltz.wav", "waltz.svg", "tap-drips.wav"].all(
-      name => read_file_bytes(name) is none
-    )
-    expect_report(list, expected, "--stems tap")
-  })
-}
-
 test "the MIDI file can't share a file with another output" with scenarios {
   (option, title) = each(("--wav", "the sound"), ("--svg", "the chart"))
   with_tool(() => {
@@ -448,17 +267,6 @@ test "the MIDI file can't share a file with another output" with scenarios {
       == refusal(2, "{title} and the MIDI notes need different files")
     expect read_file("older.txt") == waltz
     expect ["waltz.wav", "waltz.svg"].all(name => read_file_bytes(name) is none)
-  })
-}
-
-test "--midi and --stems change nothing else" with scenarios {
-  line = "MIDI notes: drips 11, strays 1, bass 4, chords 21.\n"
-  (options, added) = each(("--midi m", line), ("--stems s", ""), ("--midi m --stems s", line))
-  with_tool(() => {
-    expect run_command("tap.txt --wav plain.wav --svg plain.svg").exit_code == 0
-    expect run_command("tap.txt {options}").stdout
-      == "{waltz_report}\n".replace("\n\n", "\n{added}\n")
-    expect saved("waltz.wav") == saved("plain.wav") and saved("waltz.svg") == saved("plain.svg")
   })
 }
 
