@@ -1,7 +1,7 @@
 import ./downbeats { Unusable }
 import ./drips { in_seconds }
 import ./phrases
-import ./taps { Splash, Tap, any_drips, at, with_splashes }
+import ./taps { Splash, Tap, any_drips, at, pausing_tap, with_splashes }
 
 test "splashes change nothing that's found, and the beats go on just far enough to reach them" (
   waits: List<u16>,
@@ -30,14 +30,15 @@ fn count_at(charted: Chart, time: Int) -> Int? {
 }
 
 // A tap with a few half beats, strays and pauses, and with doubles that are just ahead of a beat.
-fn pausing_tap(steps: [u8]) -> List<Drip> {
-  var heard = List<Drip>(), time = 1.0
-  for step in steps.first_items(24) + [5, 6, 7, 8] {
-    time += if step % 8 == 0 { F64(step) * 0.03 + 2.5 } else { 0.5 }
-    if step % 8 == 1 { heard.push(at(time - 0.02, 0.2)) }
-    if step % 16 == 2 { heard.push(at(time - 0.25, 0.2)) }
-    if step % 16 == 10 { heard.push(at(time - 0.16, 0.2)) }
-    heard.push(at(time, F64(step % 3 + 1) / 3.0))
+fn ragged_tap(drawn: [u8]) -> List<Drip> {
+  steps = drawn.first_items(24) + [5, 6, 7, 8]
+  var heard = List<Drip>()
+  for i, drip in pausing_tap(steps, :brief) {
+    time = in_seconds(drip.time)
+    if steps[i] % 8 == 1 { heard.push(at(time - 0.02, 0.2)) }
+    if steps[i] % 16 == 2 { heard.push(at(time - 0.25, 0.2)) }
+    if steps[i] % 16 == 10 { heard.push(at(time - 0.16, 0.2)) }
+    heard.push(drip)
   }
 
   heard
@@ -49,7 +50,7 @@ test "each phrase is counted from its named drips, or else as it was, or the run
   picks: List<u8>,
   wanted: Meter?,
 ) {
-  heard = doubled(pausing_tap(steps), offsets)
+  heard = doubled(ragged_tap(steps), offsets)
   times = picks.first_items(each(1, 2, 4)).map(pick => heard[Int(pick) % heard.size].time)
   plain = analyze(heard, wanted)
   per_bar = plain.chart.meter.beats
@@ -91,7 +92,7 @@ test "splashes change nothing about the bars that a named drip gives" (
   pick: u8,
   added: List<Splash>,
 ) {
-  heard = pausing_tap(steps)
+  heard = ragged_tap(steps)
   all = with_splashes(heard, added, 1)
   asked: List<Seconds> = [in_seconds(heard[Int(pick) % heard.size].time) + 0.04]
   plain = analyze(heard, none, asked) catch Unusable(refusal) {
@@ -157,7 +158,7 @@ test "faint drips beside the real ones change no tempo, meter or count" (
   pace: u8,
   wanted: Meter?,
 ) {
-  heard = taken_by_rule(pausing_tap(steps))
+  heard = taken_by_rule(ragged_tap(steps))
     .map(drip => Drip { ..drip, time: drip.time * (50 + Int(pace)) / 100 })
   (plain, found) = (analyze(heard, wanted), analyze(doubled(heard, offsets), wanted))
   expect (found.tempos, found.fits, found.ends) == (plain.tempos, plain.fits, plain.ends)

@@ -1,5 +1,5 @@
 import ./analysis
-import ./charts { Mark }
+import ./fixtures { Mark }
 import ./taps { Tap, at }
 
 fn strokes(chart: Chart, index: Int) -> List<Stroke> {
@@ -52,7 +52,7 @@ test "the band doesn't play on a beat that starts before the sound does" {
 }
 
 test "a drip rings on a note of its bar's chord" (marks: List<Mark>, meter: Meter, pickup: u8) {
-  charted = charts.sample(marks, meter, pickup, :halves).chart
+  charted = fixtures.sample(marks, meter, pickup, :halves).chart
   notes = drip_notes(charted)
   for index, bar in charted.bars {
     upper = chord_of(charted, index).upper

@@ -1,7 +1,7 @@
 import ./analysis
 import ./meter { Meter }
 import ./pulse
-import ./taps { Tap, at }
+import ./taps { Tap, at, pausing_tap }
 
 test "a pause is stretched or squeezed, and the phrases' own beats don't move" {
   beats = List.filled_by(11, beat => beat * 60_000_000)
@@ -32,14 +32,8 @@ test "the strong drips stay on the downbeat after a pause of any length" {
   }
 }
 
-test "fitting the pauses moves no beat that has a drip in it" (waits: List<u8>, wanted: Meter) {
-  // One wait in four is a pause of up to two minutes.
-  var heard = List<Drip>(), time = 0.0
-  for wait in waits.first_items(24) + [1, 2, 3] {
-    time += if wait % 4 == 0 { F64(wait) * 0.47 + 3.0 } else { 0.5 }
-    heard.push(at(time, F64(wait % 3 + 1) / 3.0))
-  }
-
+test "fitting the pauses moves no beat that has a drip in it" (steps: List<u8>, wanted: Meter) {
+  heard = pausing_tap(steps.first_items(24) + [1, 2, 3], :long)
   before = pulse.find(heard).beats
   after = analysis.analyze(heard, wanted).chart.beats
   for drip in heard { expect beat_around(drip, after) == beat_around(drip, before) }

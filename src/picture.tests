@@ -1,4 +1,4 @@
-import ./charts { Mark }
+import ./fixtures { Mark }
 import ./drips { Drip }
 import ./grid { Division }
 import ./meter { Fit, Meter }
@@ -44,7 +44,7 @@ fn pieces_from(text: Str, start: Str) -> List<Text> {
 
 // The bars of a whole picture of this chart.
 fn drawn_bars(chart: Chart) -> List<Text> {
-  pieces_from(svg(Analysis { ..charts.scored(0, 0, 0), chart }), `<g class="bar"`)
+  pieces_from(svg(Analysis { ..fixtures.scored(0, 0, 0), chart }), `<g class="bar"`)
 }
 
 test "each drip is drawn in its own bar, on its own tick" (
@@ -52,7 +52,7 @@ test "each drip is drawn in its own bar, on its own tick" (
   meter: Meter,
   pickup: u8,
 ) {
-  made = charts.sample(marks, meter, pickup, each(Division.all))
+  made = fixtures.sample(marks, meter, pickup, each(Division.all))
   bars = drawn_bars(made.chart)
   for i, place in made.places {
     title = "<title>drip {i + 1} at {(F64(place.drip.time) / 1e6).to_fixed(3)} s<"
@@ -131,7 +131,7 @@ test "no drop is hidden, however the drips crowd together" (crowds: List<Crowd>,
 
 // A bar's panel holds its drops, or the next panel could be painted over them.
 fn expect_bars_apart(chart: Chart) {
-  picture = svg(Analysis { ..charts.scored(0, 0, 0), chart })
+  picture = svg(Analysis { ..fixtures.scored(0, 0, 0), chart })
   page_height = between(picture, `height="`, `"`).to_int() else panic("there's no height")
   var previous = (0, 0, 0)
   for bar in drawn_bars(chart) {
@@ -160,9 +160,9 @@ test "a row grows to hold its crowds" (crowds: List<Crowd>, meter: Meter) {
 }
 
 test "each bar's tempo can be read back, at any pace" (pace: u8) {
-  (found, bpms) = charts.slowing(pace)
+  (found, bpms) = fixtures.slowing(pace)
   for i, bar in drawn_bars(found.chart) {
-    expect charts.is_written_as(bpms[i], between(bar, " s · ", " bpm"))
+    expect fixtures.is_written_as(bpms[i], between(bar, " s · ", " bpm"))
   }
 }
 
@@ -175,7 +175,7 @@ test "a bar is labeled with its start, and with its chord if the band plays" {
 }
 
 test "the tempo curve gives each bar's tempo on its axis" (pace: u8) {
-  (found, bpms) = charts.slowing(pace)
+  (found, bpms) = fixtures.slowing(pace)
   picture = svg(found)
   axis = pieces_from(picture, `class="small end">`).filter_map(end => end.cut('<').0.to_float())
   points = between(picture, `points="`, `"`).replace(",", " ")
@@ -194,7 +194,7 @@ test "the faintest drop can be seen, and a stronger one is larger" {
 }
 
 test "the band is drawn on the beats that it plays" (marks: List<Mark>, meter: Meter, pickup: u8) {
-  chart = charts.sample(marks, meter, pickup, :halves).chart
+  chart = fixtures.sample(marks, meter, pickup, :halves).chart
   notes = music.accompaniment(chart)
   drawn = drawn_bars(chart).flat_map(bar => pieces_from(bar, "class='grid'"))
   expect drawn.size == chart.beats.size - 1
@@ -207,7 +207,7 @@ test "the band is drawn on the beats that it plays" (marks: List<Mark>, meter: M
 
 test "the best meter and its rivals are marked and named, and no other is" {
   (twos, threes, fours) = (each(0, 50, 58, 59), each(0, 50, 58, 59), each(0, 50, 58, 59))
-  picture = svg(charts.scored(twos, threes, fours))
+  picture = svg(fixtures.scored(twos, threes, fours))
   headline = between(picture, `class="headline">`, "<")
   for (title, score) in [("twos", twos), ("threes", threes), ("fours", fours)] {
     is_near_top = max(twos, max(threes, fours)) - score <= 8
@@ -220,7 +220,7 @@ test "the best meter and its rivals are marked and named, and no other is" {
 }
 
 test "marked meters and strays don't look like the others" {
-  picture = svg(charts.scored(0, 0, 0))
+  picture = svg(fixtures.scored(0, 0, 0))
   fills = ["water", "muted", "stray"].map(class => between(picture, ".{class} \{ fill: #", " "))
   expect Set.of(fills).size == 3
 }

@@ -65,12 +65,12 @@ test "how a tap starts doesn't hide its pulse, at any pace" (pace: u8, sputters:
   expect finds_true_beats(Tap { ..tap_at(pace), sputters: sputters % 13 }, seed, from_beat: 1)
 }
 
-test "a slow tap is followed even if each drip splashes twice" {
-  expect finds_true_beats(Tap { first_period: 3.0, last_period: 4.0, splashes: 2 }, 1)
+test "a slow tap is followed even if each drip has two doubles" {
+  expect finds_true_beats(Tap { first_period: 3.0, last_period: 4.0, doubles: 2 }, 1)
 }
 
-test "quick splashes don't change a tap's beats, at any pace" (pace: u8, splashes: u8, seed: u64) {
-  expect finds_true_beats(Tap { ..tap_at(pace), splashes: splashes % 6 }, seed)
+test "doubles don't change a tap's beats, at any pace" (pace: u8, count: u8, seed: u64) {
+  expect finds_true_beats(Tap { ..tap_at(pace), doubles: count % 6 }, seed)
 }
 
 test "lists each tempo once, best first" {

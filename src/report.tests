@@ -1,11 +1,11 @@
 import random
-import ./charts { Mark }
+import ./fixtures { Mark }
 import ./downbeats { Seconds }
 import ./drips { Drip }
 import ./grid { Division }
 import ./meter { Fit, Meter }
 import ./picture
-import ./taps { Splash, any_drips, at, with_splashes }
+import ./taps { Splash, any_drips, at, random_drips, with_splashes }
 
 test "each drip is one symbol in the text" (waits: List<u16>, unit: u8, wanted: Meter?) {
   heard = any_drips(waits, unit)
@@ -29,7 +29,7 @@ expect sentence_for([1.0, 0.4, 0.75, 0.4], :three)
 
 test "the report names the best meter and its rivals, and gives every score" {
   (twos, threes, fours) = (each(0, 50, 58, 59), each(0, 50, 58, 59), each(0, 50, 58, 59))
-  lines = text(charts.scored(twos, threes, fours)).lines().map(line => copy line)
+  lines = text(fixtures.scored(twos, threes, fours)).lines().map(line => copy line)
   top = max(twos, max(threes, fours))
   for (title, score) in [("twos", twos), ("threes", threes), ("fours", fours)] {
     expect lines[2].count(title) == if top - score <= 8 { 1 } else { 0 }
@@ -70,7 +70,7 @@ test "each grid is counted aloud above its columns" {
     (:sixths, "| 1 - - & - - 2 - - & - - |"),
   )
 
-  expect chart_lines(charts.sample([], :two, 0, division).chart)[0].contains(heading)
+  expect chart_lines(fixtures.sample([], :two, 0, division).chart)[0].contains(heading)
 }
 
 // A drip as it's printed. A stray has no column.
@@ -103,7 +103,7 @@ test "each drip is printed in its own bar and column" (
   meter: Meter,
   pickup: u8,
 ) {
-  made = charts.sample(marks, meter, pickup, each(Division.all))
+  made = fixtures.sample(marks, meter, pickup, each(Division.all))
   expected = made.places.map(place => {
     symbol: Text = if place.part is none {
       "x{(F64(place.drip.time) / 1e6).to_fixed(3)}"
@@ -152,12 +152,8 @@ test "splashes only add to the report: each is a weak drip or a stray" (
 }
 
 test "drips that fall at random aren't passed off as a pulse" {
-  var rng = random.new(each(1, 2, 3)), time = 0.0
-  heard = List.filled_by(60, _ => {
-    time -= 0.5 * (1.0 - rng.float()).ln()
-    at(time, rng.float())
-  })
-
+  var rng = random.new(each(1, 2, 3))
+  heard = random_drips(edit rng, 60)
   expect tempo_sentence(analysis.analyze(heard)).starts_with("There's no clear pulse.")
 }
 
@@ -170,13 +166,13 @@ test "a very slow pulse isn't said to be 0 bpm" {
 }
 
 test "every tempo in the report can be read back, at any pace" (pace: u8) {
-  (found, bpms) = charts.slowing(pace)
+  (found, bpms) = fixtures.slowing(pace)
   lines = text(found).lines().map(line => line.words().map(word => copy word))
-  expect charts.is_written_as(bpms[0], lines[1][4])
-  expect charts.is_written_as(bpms[2], lines[1][9].trim_suffix("."))
+  expect fixtures.is_written_as(bpms[0], lines[1][4])
+  expect fixtures.is_written_as(bpms[2], lines[1][9].trim_suffix("."))
   for i, bpm in bpms {
-    expect charts.is_written_as(bpm, lines[3][2 + 3 * i])
-    expect charts.is_written_as(bpm, lines[7 + i][2])
+    expect fixtures.is_written_as(bpm, lines[3][2 + 3 * i])
+    expect fixtures.is_written_as(bpm, lines[7 + i][2])
   }
 
   expect chart_lines(found.chart).all(line => line.find('|') == 19)
@@ -233,13 +229,6 @@ test "a tap that's too short for a full bar starts and ends at its short bars' t
 // Twenty drips can have a pulse by chance, but allowing for hesitations mustn't make that likelier.
 test "short lists of random drips seldom have a pulse" {
   var rng = random.new(1)
-  lists = List.filled_by(200, _ => {
-    var time = 0.0
-    List.filled_by(20, _ => {
-      time += 0.04 - 0.5 * (1.0 - rng.float()).ln()
-      at(time, rng.float())
-    })
-  })
-
+  lists = List.filled_by(200, _ => random_drips(edit rng, 20, least_gap: 0.04))
   expect lists.count(heard => not analysis.analyze(heard).tempos[0].is_faint()) <= 2
 }

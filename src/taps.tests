@@ -12,7 +12,7 @@ pub data Tap {
   halves: F64 = 0.0,      // the chance of a drip halfway through a beat
   strays: F64 = 0.0,      // the chance of a drip anywhere in a beat
   sputters: Int = 0,      // how many quick drips come in the second before the first beat
-  splashes: Int = 0,      // how many faint drips follow each beat's, 7 ms apart
+  doubles: Int = 0,       // how many faint drips follow each beat's, 7 ms apart
   long_beat: Int = 0,     // the beat in which the tap hesitates
   hesitation: F64 = 0.0,  // how much longer that makes it, as a fraction of a beat
 }
@@ -34,7 +34,7 @@ pub fn Tap.record(self, seed: u64) -> Recording {
       strength = @accents[count] * (0.85 + 0.15 * rng.float())
       fell = max(time + period * @jitter * rng.normal(), 0.0)
       heard.push(at(fell, strength))
-      for i in 1..=@splashes { heard.push(at(fell + 0.007 * F64(i), 0.1)) }
+      for i in 1..=@doubles { heard.push(at(fell + 0.007 * F64(i), 0.1)) }
     }
 
     if rng.chance(@halves) {
@@ -61,6 +61,33 @@ pub fn any_drips(waits: [u16], unit: u8) -> List<Drip> {
 
   heard
     + [Drip { time: time + second, strength: 1.0 }, Drip { time: time + 2 * second, strength: 1.0 }]
+}
+
+// A step that's a multiple of `one_in` is a pause. These go up to ten seconds, or to two minutes.
+pub table Pauses | one_in: u8 | least: F64 | per_step: F64 {
+  brief          | 8          | 2.5        | 0.03
+  long           | 4          | 3.0        | 0.47
+}
+
+// A drip for each step, which comes half a second after the one before unless there's a pause.
+pub fn pausing_tap(steps: [u8], pauses: Pauses) -> List<Drip> {
+  var heard = List<Drip>(), time = 0.0
+  for step in steps {
+    time += if step % pauses.one_in == 0 { pauses.least + F64(step) * pauses.per_step } else { 0.5 }
+    heard.push(at(time, F64(step % 3 + 1) / 3.0))
+  }
+
+  heard
+}
+
+// Drips at random times and strengths, with half a second between them on average, plus
+// `least_gap`.
+pub fn random_drips(edit rng: random.Rng, count: Int, least_gap: F64 = 0.0) -> List<Drip> {
+  var time = 0.0
+  List.filled_by(count, _ => {
+    time += least_gap - 0.5 * (1.0 - rng.float()).ln()
+    at(time, rng.float())
+  })
 }
 
 // Which drip a splash follows, how many 25ths of a second later, and how strong it is beside it.
