@@ -1,3 +1,5 @@
+part guards
+
 import cli
 import file_details
 import io
@@ -40,99 +42,11 @@ Options is cli.Cli {
   downbeats as "--downbeat SECONDS"
 }
 
-// `identity` is of the file or the named pipe that was read, if that's known. A file that has no
-// name doesn't count, since it's only a copy, such as bash makes for `<<<` and `<<`.
-data Input { text: Text, identity: io.Stat?, is_stdin: Bool }
-
-fn Input.is_from_file(self) -> Bool { @identity?.kind == :file }
-
-table Clash       | message: LogLine {
-  output_is_input | "an output would overwrite the list of drips"
-  may_be_input    | "an output would overwrite a file that the piped drips may have come from"
-}
-
 table Output | title: LogLine {
   sound      | "the sound"
   chart      | "the chart"
   midi       | "the MIDI notes"
   stem       | "a stem"
-}
-
-data SharedFile { first: Output, second: Output }
-
-fn read_input(path: Path?) -> Input {
-  if path is some(named) {
-    text = io.read(named).utf8_lossy()
-    has_name = file_details.metadata(named, follow: true) is some(found) and found.links > 0
-    return Input { text, identity: if has_name { io.stat(named) } else { none }, is_stdin: false }
-  }
-
-  file = io.open_stdin()
-    else return Input { text: io.read_stdin().utf8_lossy(), identity: none, is_stdin: true }
-  identity = if file_details.metadata_of(file).links > 0 { file.stat() } else { none }
-  Input { text: file.read_all().utf8_lossy(), identity, is_stdin: true }
-}
-
-// The list of drips may be the only record of them.
-claim before io.save_with(path, _, _) {
-  any check_not_input(output, input) returned _ {
-    output == path and last read_input returned read and identical(input, read)
-  }
-}
-
-claim never uses files except [files.read, io.save_with]
-
-fn check_not_input(output: Path, input: Input) {
-  claim if succeeds and input.identity is some(read) {
-    any io.stat(path) returned found {
-      path == output and not (found is some(target) and read.is_same_file(target))
-    }
-  }
-
-  // What came through a pipe could be from any file, so it matters what the output holds.
-  claim if succeeds and not input.is_from_file() {
-    any io.stat(path) returned found {
-      path == output and (found?.kind != :file or is_replaceable(output) returned true)
-    }
-  }
-
-  target = io.stat(output) else return
-  if input.identity is some(read) and read.is_same_file(target) { fail Clash.output_is_input }
-  if not input.is_from_file() and target.kind == :file and not is_replaceable(output) {
-    fail Clash.may_be_input
-  }
-
-  // Standard input doesn't say which file is the list, and may be a copy that has a name.
-  if input.is_stdin and target.kind == :file and holds_list(output, input.text) {
-    fail Clash.output_is_input
-  }
-}
-
-// A shell may add or drop line ends at the end of a list.
-fn holds_list(path: Path, list: Str) -> Bool {
-  not is_replaceable(path) and io.read(path).utf8_lossy().trim_end() == list.trim_end()
-}
-
-// Whether a file is empty, or begins as one of our outputs does, which no list of drips can.
-fn is_replaceable(path: Path) -> Bool {
-  var start = List<u8>()
-  io.open(path).read_with(0, 4, chunk => start.extend(chunk))
-  start.is_empty() or ["RIFF", "<svg", "MThd"].any(tag => start.starts_with(tag))
-}
-
-fn check_apart(outputs: [(Output, Path)]) {
-  for i, (second, path) in outputs {
-    for (first, earlier) in outputs[..i] {
-      if is_one_file(earlier, path) { fail SharedFile { first, second } }
-    }
-  }
-}
-
-// Neither has to exist yet, and a link may lead to a file that's still to be saved.
-fn is_one_file(first: Path, second: Path) -> Bool {
-  if io.is_same_file(first, second) { return true }
-  (one, other) = (file_details.resolve_link(first), file_details.resolve_link(second))
-  io.is_within(one, other) and io.is_within(other, one)
 }
 
 fn Options.wav_path(self) -> Path { @wav?.path() else "waltz.wav" }
@@ -152,6 +66,15 @@ spec fn is_asked_for(path: Path, options: Options) -> Bool {
     or (options.stems is some(name)
       and any stem in Stem.all { path == stem_path(name.path(), stem) })
 }
+
+// The list of drips may be the only record of them.
+claim before io.save_with(path, _, _) {
+  any check_not_input(output, input) returned _ {
+    output == path and last read_input returned read and identical(input, read)
+  }
+}
+
+claim never uses files except [files.read, io.save_with]
 
 fn run(options: Options) {
   // The drips that were read are analyzed, with the meter, splashes and downbeats that were asked
