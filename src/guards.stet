@@ -20,7 +20,7 @@ table Clash       | message: LogLine {
   may_be_input    | "an output would overwrite a file that the piped drips may have come from"
 }
 
-data SharedFile { first: Output, second: Output }
+data SharedFile { first: Content, second: Content }
 
 fn read_input(path: Path?) -> Input {
   if path is some(named) {
@@ -78,10 +78,12 @@ fn is_replaceable(path: Path) -> Bool {
   start.is_empty() or ["RIFF", "<svg", "MThd"].any(tag => start.starts_with(tag))
 }
 
-fn check_apart(outputs: [(Output, Path)]) {
-  for i, (second, path) in outputs {
-    for (first, earlier) in outputs[..i] {
-      if is_one_file(earlier, path) { fail SharedFile { first, second } }
+fn check_apart(outputs: [Output]) {
+  for i, output in outputs {
+    for earlier in outputs[..i] {
+      if is_one_file(earlier.path, output.path) {
+        fail SharedFile { first: earlier.content, second: output.content }
+      }
     }
   }
 }

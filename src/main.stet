@@ -4,12 +4,12 @@ import cli
 import file_details
 import io
 import system
-import ./analysis
+import ./analysis { Analysis }
 import ./downbeats { Seconds }
 import ./drips
 import ./meter { Meter }
 import ./midi
-import ./music
+import ./music { Note }
 import ./picture
 import ./pulse
 import ./report
@@ -42,11 +42,34 @@ Options is cli.Cli {
   downbeats as "--downbeat SECONDS"
 }
 
-table Output | title: LogLine {
-  sound      | "the sound"
-  chart      | "the chart"
-  midi       | "the MIDI notes"
-  stem       | "a stem"
+type Content = sound | chart | midi | stem(Stem)
+
+data Output { content: Content, path: Path }
+
+table title(content: Content) -> LogLine {
+  :sound   => "the sound"
+  :chart   => "the chart"
+  :midi    => "the MIDI notes"
+  :stem(_) => "a stem"
+}
+
+// They're checked in this order, which decides which clash is reported.
+fn Options.outputs(self) -> List<Output> {
+  claim every output in result { is_asked_for(output.path, self) }
+
+  var outputs: List<Output> = [
+    Output { content: :sound, path: @wav_path() },
+    Output { content: :chart, path: @svg_path() },
+  ]
+
+  if @midi is some(file) { outputs.push(Output { content: :midi, path: file.path() }) }
+  if @stems is some(name) {
+    for stem in Stem.all {
+      outputs.push(Output { content: :stem(stem), path: stem_path(name.path(), stem) })
+    }
+  }
+
+  outputs
 }
 
 fn Options.wav_path(self) -> Path { @wav?.path() else "waltz.wav" }
@@ -126,19 +149,13 @@ fn run(options: Options) {
   // Nothing is saved until the outputs are known to be apart, and MIDI to hold the piece.
   claim before io.save_with(path, _, _) {
     (any check_apart(outputs) returned _ {
-      any output in outputs { output.1 == path }
+      any output in outputs { output.path == path }
     }) and (options.midi is none or midi.encode returned _)
   }
 
   input = read_input(options.file.path())
-  (wav, svg) = (options.wav_path(), options.svg_path())
-  var outputs: List<(Output, Path)> = [(:sound, wav), (:chart, svg)]
-  if options.midi is some(file) { outputs.push((:midi, file.path())) }
-  if options.stems is some(name) {
-    for stem in Stem.all { outputs.push((:stem, stem_path(name.path(), stem))) }
-  }
-
-  for (_, path) in outputs { check_not_input(path, input) }
+  outputs = options.outputs()
+  for output in outputs { check_not_input(output.path, input) }
   check_apart(outputs)
 
   wanted = Meter.all.first_where(each => each.beats == options.meter)
@@ -147,18 +164,16 @@ fn run(options: Options) {
   found = analysis.analyze(heard, wanted, options.downbeats)
   notes = music.drip_notes(found.chart) + music.accompaniment(found.chart)
 
-  // This comes first, so that nothing is saved if MIDI can't hold the piece.
-  if options.midi is some(file) {
-    bytes = midi.encode(found.chart, notes)
-    io.save_with(file.path(), fill: add => add(bytes))
-  }
+  // The MIDI file comes first, so that nothing is saved if it can't hold the piece.
+  in_turn = outputs.sorted_by(output => output.content != :midi)
+  prove every output in in_turn { is_asked_for(output.path, options) }
+  prove if options.midi is not none { in_turn[0].content == :midi }
+  for i, output in in_turn {
+    invariant if i > 0 and options.midi is not none { midi.encode returned _ }
+    invariant if in_turn[..i].any(done => done.content == :sound) { sound.write_wav called }
+    invariant if in_turn[..i].any(done => done.content == :chart) { picture.svg called }
 
-  io.save_with(wav, fill: add => sound.write_wav(notes, add))
-  io.save_with(svg, fill: add => add(picture.svg(found)))
-  if options.stems is some(name) {
-    for stem in Stem.all {
-      io.save_with(stem_path(name.path(), stem), fill: add => sound.write_stem(notes, stem, add))
-    }
+    save(output, found, notes)
   }
 
   // On a disk that ignores case, two new names may only now turn out to be one file.
@@ -168,6 +183,18 @@ fn run(options: Options) {
   io.with_stdout(
     add => add(report.text(found, counts_splashes: options.splash is not none, midi_summary))
   )
+}
+
+fn save(output: Output, found: Analysis, notes: [Note]) {
+  match output.content {
+    :sound => io.save_with(output.path, fill: add => sound.write_wav(notes, add))
+    :chart => io.save_with(output.path, fill: add => add(picture.svg(found)))
+    :stem(stem) => io.save_with(output.path, fill: add => sound.write_stem(notes, stem, add))
+    :midi => {
+      bytes = midi.encode(found.chart, notes)
+      io.save_with(output.path, fill: add => add(bytes))
+    }
+  }
 }
 
 fn main() -> u8 {
@@ -184,7 +211,7 @@ fn main() -> u8 {
       )
       Clash(clash) => io.report(2, "waltz: {clash.message}")
       SharedFile(both) =>
-        io.report(2, "waltz: {both.first.title} and {both.second.title} need different files")
+        io.report(2, "waltz: {title(both.first)} and {title(both.second)} need different files")
       io.Error(error) => io.report(2, "waltz: {error}")
     }
   }
