@@ -39,9 +39,9 @@ pub fn cover(found: Phrasing, taken: [Drip], unsplashed: [Drip]) -> Phrasing {
 // How many beats that puts before the pulse's first. A double that's only just ahead of the first
 // beat starts it, and needs none, so long as the drips that were on that beat stay on it.
 pub fn beats_added(pulse: Beats, taken: [Drip], unsplashed: [Drip]) -> Int {
-  length = pulse[1] - pulse[0]
-  on_beat = taken.last_where(drip => (drip.time - pulse[0]) * 12 <= length)?.time else pulse[0]
-  if (on_beat - unsplashed[0].time) * 12 <= length { 0 } else { 1 }
+  leeway = grid.leeway(pulse[1] - pulse[0])
+  on_beat = taken.last_where(drip => drip.time - pulse[0] <= leeway)?.time else pulse[0]
+  if on_beat - unsplashed[0].time <= leeway { 0 } else { 1 }
 }
 
 // A phrase takes in the beat on either side of it if a double falls there, so that fitting the

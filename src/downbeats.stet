@@ -1,6 +1,6 @@
 // Finds the drips that were named as downbeats, and refuses any that can't begin a bar.
 import ./chart { Chart }
-import ./drips { Drip, Time, in_seconds, second }
+import ./drips { Drip, Time, second, time_text }
 import ./grid
 
 // A time that was given with --downbeat.
@@ -31,8 +31,6 @@ pub fn Unusable.message(self) -> Text {
 
   "the downbeat at {@asked} can't be used: {why}"
 }
-
-pub fn time_text(time: Time) -> Text { in_seconds(time).to_fixed(3) }
 
 spec fn is_in_order(drips: [Drip]) -> Bool {
   every i, drip in drips {

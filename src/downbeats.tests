@@ -1,3 +1,4 @@
+import ./drips { in_seconds }
 import ./taps { at }
 
 fn times_named(heard: [F64], asked: [Seconds]) -> List<F64> {

@@ -27,6 +27,9 @@ data Line { number: Int, content: Str }
 
 pub fn in_seconds(time: Int) -> F64 { F64(time) / F64(second) }
 
+// How a drip's time is written, wherever it's shown.
+pub fn time_text(time: Time) -> Text { in_seconds(time).to_fixed(3) }
+
 // Returns the drips in order of time.
 pub fn parse(text: Str) -> List<Drip> {
   var drips = List<Drip>(), lines = List<Line>(), has_comma_in_heading = false

@@ -14,6 +14,9 @@ pub table Division | parts: Int | precision: Int | title: Str | counts: Str {
 // be before 0, if the drips begin partway through a beat.
 pub type Beats = List<Int> where it.size >= 2 and every i in 1..it.size { it[i - 1] < it[i] }
 
+// How far a drip can be from a beat of this length, and still be on it. No grid allows more.
+pub fn leeway(length: Int) -> Int { length / 12 }
+
 // `part` counts from 0, which is on the beat. It's none for a stray, which falls during its beat.
 pub data Spot { beat: Size, part: Size? }
 
@@ -52,7 +55,7 @@ fn nearest_part(offset: Int, length: Int, division: Division) -> Size? {
 pub fn covers(beats: [Int], time: Int) -> Bool {
   if beats.size < 2 { return false }
   (last_start, end) = (beats[beats.size - 2], beats[beats.size - 1])
-  beats[0] <= time < end and (end - time) * 12 > end - last_start
+  beats[0] <= time < end and end - time > leeway(end - last_start)
 }
 
 // Whether these are the beats, and then any number more that are each as long as the last of them.
@@ -144,11 +147,14 @@ fn are_nearer_quarters(drips: [Drip], beats: [Int]) -> Bool {
   gain > 0
 }
 
-// How far a drip is from its subdivision, or none for a stray. It's in twelfths of a microsecond,
-// so that a tie is exact.
+// Every grid's number of parts divides this.
+const common_parts = 12
+
+// How far a drip is from its subdivision, or none for a stray. It's in microseconds times
+// `common_parts`, so that a tie is exact.
 fn shift(time: Int, beats: [Int], division: Division) -> Int? {
   spot = locate(time, beats, division)
-  twelfths = (try spot.part) * 12 / division.parts
+  part = (try spot.part) * common_parts / division.parts
   (start, end) = (beats[spot.beat], beats[spot.beat + 1])
-  ((time - start) * 12 - (end - start) * twelfths).abs()
+  ((time - start) * common_parts - (end - start) * part).abs()
 }

@@ -79,7 +79,7 @@ pub fn group(beats: Beats, accents: Accents, meter: Meter) -> Phrasing {
 // Returns the strength of the strongest drip on each beat, or 0 if it has none.
 pub fn strengths(drips: [Drip], beats: [Int]) -> List<F64> {
   List.filled_by(beats.size - 1, beat => {
-    reach = (beats[beat + 1] - beats[beat]) / 12
+    reach = grid.leeway(beats[beat + 1] - beats[beat])
     from = drips.partition_point(drip => drip.time < beats[beat] - reach)
     to = drips.partition_point(drip => drip.time <= beats[beat] + reach)
     drips[from..to].map(drip => drip.strength).max() else 0.0

@@ -2,7 +2,7 @@
 import markup
 import ./analysis { Analysis }
 import ./chart { Bar, Chart }
-import ./drips { in_seconds }
+import ./drips { in_seconds, time_text }
 import ./grid { Spot }
 import ./music
 import ./report
@@ -199,7 +199,7 @@ fn draw_drip(chart: Chart, index: Int, level: Int) -> Html {
   (x, y) = (drip_across(chart, index).to_fixed(1), drip_line - level * level_height)
   size = (0.35 + 0.85 * drip.strength).to_fixed(2)
   """
-    <g class="{kind}" transform="translate({x} {y}) scale({size})"><title>drip {index + 1} at {in_seconds(drip.time).to_fixed(3)} s</title>{drop_shape()}</g>
+    <g class="{kind}" transform="translate({x} {y}) scale({size})"><title>drip {index + 1} at {time_text(drip.time)} s</title>{drop_shape()}</g>
 
     """
 }

@@ -98,7 +98,7 @@ fn lay_beats(landings: [Landing], first_time: Int, last_time: Int) -> Beats {
   (start, next) = (time_of_beat(landings, beat), time_of_beat(landings, beat + 1))
 
   // A first drip that's only just ahead of a beat starts it, and doesn't need an empty one before.
-  is_just_ahead = (next - first_time) * 12 <= next - start
+  is_just_ahead = next - first_time <= grid.leeway(next - start)
   if is_just_ahead { beat += 1 }
   var beats: List<Int> = [if is_just_ahead { first_time } else { start }]
   while not grid.covers(beats, last_time) {

@@ -1,33 +1,30 @@
 // Says what was found, and writes the chart as text.
 import ./analysis { Analysis }
 import ./chart { Bar, Chart }
-import ./downbeats
-import ./drips { in_seconds }
+import ./drips { Drip, in_seconds, time_text }
 import ./splashes
 
 pub fn text(analysis: Analysis, counts_splashes: Bool = false, midi_summary: Text? = none) -> Text {
+  var lines: List<Text> = [drips_sentence(analysis.chart)]
+  if counts_splashes {
+    count = analysis.chart.drips.count(drip => drip.is_splash)
+    lines.push("Splashes left out of the pulse: {count}.")
+  }
+
+  lines.push(tempo_sentence(analysis))
+  lines.push(meter_sentence(analysis))
+  if not analysis.named.is_empty() {
+    times = analysis.named.map(time => time_text(time))
+    lines.push("Downbeats as you asked: {times.join(", ")}.")
+  }
+
   tempos = analysis.tempos.first_items(3)
     .map(tempo => "{bpm_text(tempo.bpm)} bpm ({tempo.score.to_fixed(1)})")
   meters = analysis.fits.sorted_by(fit => -fit.score).map(fit => "{fit.meter.title} ({fit.score})")
-  var lines: List<Text> = [
-    drips_sentence(analysis.chart),
-    tempo_sentence(analysis),
-    meter_sentence(analysis),
-    "Tempos weighed: {tempos.join(", ")}",
-    "Meters weighed: {meters.join(", ")}",
-  ]
-
-  if not analysis.named.is_empty() {
-    times = analysis.named.map(time => downbeats.time_text(time))
-    lines.insert(3, "Downbeats as you asked: {times.join(", ")}.")
-  }
-
-  if counts_splashes {
-    count = analysis.chart.drips.count(drip => drip.is_splash)
-    lines.insert(1, "Splashes left out of the pulse: {count}.")
-  }
-
+  lines.push("Tempos weighed: {tempos.join(", ")}")
+  lines.push("Meters weighed: {meters.join(", ")}")
   if midi_summary is some(line) { lines.push(line) }
+
   lines.push("")
   (lines + chart_lines(analysis.chart)).join("\n") + "\n"
 }
@@ -114,6 +111,13 @@ fn counts(chart: Chart) -> List<Text> {
   cells
 }
 
+// A strong drip is over this many times the average, so that a nearly even tap shows no accents.
+const strong_ratio = 1.05
+
+fn is_strong(drip: Drip, average: F64) -> Bool {
+  not drip.is_splash and drip.strength > average * strong_ratio
+}
+
 // A cell has an O for each strong drip on it, and an o for each weak one. It's a dot if it has
 // neither, and blank if a short bar doesn't reach it.
 fn cells(chart: Chart, bar: Bar, average: F64) -> List<Text> {
@@ -122,8 +126,7 @@ fn cells(chart: Chart, bar: Bar, average: F64) -> List<Text> {
   for drip in bar.drips {
     spot = chart.spots[drip]
     part = spot.part else continue
-    is_strong = not chart.drips[drip].is_splash and chart.drips[drip].strength > average * 1.05
-    symbol = if is_strong { "O" } else { "o" }
+    symbol = if is_strong(chart.drips[drip], average) { "O" } else { "o" }
     cells[chart.count_of(spot.beat) * parts + part].add(symbol)
   }
 
@@ -138,6 +141,6 @@ fn cells(chart: Chart, bar: Bar, average: F64) -> List<Text> {
 fn strays(chart: Chart, bar: Bar) -> Text {
   bar.drips
     .filter(drip => chart.spots[drip].part is none)
-    .map(drip => "x{in_seconds(chart.drips[drip].time).to_fixed(3)}")
+    .map(drip => "x{time_text(chart.drips[drip].time)}")
     .join(" ")
 }

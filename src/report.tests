@@ -1,7 +1,6 @@
 import random
 import ./fixtures { Mark }
 import ./downbeats { Seconds }
-import ./drips { Drip }
 import ./grid { Division }
 import ./meter { Fit, Meter }
 import ./picture
