@@ -65,8 +65,10 @@ pub fn weigh(accents: Accents) -> List<Fit> {
 // Groups the beats that the accents were found on into bars. Each phrase goes by its own accents.
 pub fn group(beats: Beats, accents: Accents, meter: Meter) -> Phrasing {
   claim result.beats == beats and result.per_bar == meter.beats and result.downbeats.size > 0
-  claim every fit in weigh(accents) {
-    if fit.meter == meter { result.downbeats[0] == fit.downbeat }
+  claim if weigh(accents) returns fits {
+    every fit in fits {
+      if fit.meter == meter { result.downbeats[0] == fit.downbeat }
+    }
   }
 
   downbeats = List.filled_by(accents.phrases.size, i => {
